@@ -1,0 +1,125 @@
+// A bay's lashing pattern: which rod, if any, holds each container.
+
+// Stacks and tiers have two digits, as they do in a stowage position (ISO 9711).
+pub type Stack = Int where 0 <= it <= 99, "must be from 0 to 99"
+pub type Tier = Int where 1 <= it <= 99, "must be from 1 to 99"
+
+// Whole degrees up from the horizontal.
+pub type Angle = Int where 0 <= it <= 90, "must be from 0 to 90 degrees"
+
+// The way that a rod pulls, as the grid is drawn.
+pub type Direction = left | right
+
+pub data Rod { direction: Direction, angle: Angle }
+
+// A tier's cells, with one for each of the pattern's stacks.
+pub data Row { tier: Tier, cells: List<Rod?> }
+
+// A rod, and the container that it holds.
+pub data Lashing { stack: Stack, tier: Tier, rod: Rod }
+
+// No stack has two columns, no tier has two rows, and a cell has room for one rod. That's what
+// keeps a second rod off a corner casting.
+pub type Pattern { pub readonly stacks: List<Stack>, pub readonly rows: List<Row> }
+  claim every j in 0..@stacks.size {
+    every i in 0..j { @stacks[i] != @stacks[j] }
+  }
+  claim every j in 0..@rows.size {
+    every i in 0..j { @rows[i].tier != @rows[j].tier }
+  }
+  claim every row in @rows { row.cells.size == @stacks.size }
+
+pub data RepeatedStack { stack: Stack }
+pub type BadRow = repeated_tier | wrong_width
+
+// Returns a pattern that has these columns, and no rows yet.
+pub fn Pattern.new(stacks: [Stack]) -> Pattern {
+  claim succeeds == every j in 0..stacks.size {
+    every i in 0..j { stacks[i] != stacks[j] }
+  }
+
+  claim if succeeds { result.stacks == stacks and result.rows.is_empty() }
+
+  for column, stack in stacks {
+    if stacks[..column].has(stack) { fail RepeatedStack { stack } }
+  }
+
+  Pattern { stacks: copy stacks, rows: [] }
+}
+
+pub fn Pattern.has_tier(self, tier: Tier) -> Bool { @rows.any(row => row.tier == tier) }
+
+// Adds a row below the others.
+pub fn Pattern.add_row(edit self, take row: Row) {
+  claim succeeds
+    == (not (old self).has_tier((old row).tier) and (old row).cells.size == @stacks.size)
+  claim @stacks == old @stacks
+  claim @rows == if succeeds { old @rows + [old row] } else { old @rows }
+
+  if @has_tier(row.tier) { fail BadRow.repeated_tier }
+  if row.cells.size != @stacks.size { fail BadRow.wrong_width }
+  @rows.push(row)
+}
+
+// Returns none if the cell is empty, or the pattern has no such cell.
+pub fn Pattern.rod_at(self, stack: Stack, tier: Tier) -> Rod? {
+  row = try @rows.first_where(row => row.tier == tier)
+  row.cells[try @stacks.find(stack)]
+}
+
+// Lists the rods in the order that they're read in the grid.
+pub fn Pattern.lashings(self) -> List<Lashing> {
+  // The list has every rod in the pattern, and nothing else.
+  claim every row in @rows {
+    every column, cell in row.cells {
+      if cell is some(rod) {
+        result.has(Lashing { stack: @stacks[column], tier: row.tier, rod })
+      }
+    }
+  }
+
+  claim every lashing in result {
+    any row in @rows {
+      any column, cell in row.cells {
+        row.tier == lashing.tier and @stacks[column] == lashing.stack and cell == some(lashing.rod)
+      }
+    }
+  }
+
+  claim has_one_rod_per_container(result)
+
+  var lashings = List<Lashing>()
+  for at, row in @rows {
+    invariant has_one_rod_per_container(lashings)
+    invariant every lashing in lashings {
+      every later in at..@rows.size { lashing.tier != @rows[later].tier }
+    }
+
+    for column, cell in row.cells {
+      invariant has_one_rod_per_container(lashings)
+      invariant every lashing in lashings {
+        every later in at + 1..@rows.size { lashing.tier != @rows[later].tier }
+      }
+
+      invariant every lashing in lashings {
+        lashing.tier != row.tier
+          or every later in column..@stacks.size { lashing.stack != @stacks[later] }
+      }
+
+      if cell is some(rod) {
+        lashings.push(Lashing { stack: @stacks[column], tier: row.tier, rod })
+      }
+    }
+  }
+
+  lashings
+}
+
+// No two rods hold the same container, so no two share a corner casting.
+pub spec fn has_one_rod_per_container(lashings: [Lashing]) -> Bool {
+  every j in 0..lashings.size {
+    every i in 0..j {
+      lashings[i].stack != lashings[j].stack or lashings[i].tier != lashings[j].tier
+    }
+  }
+}
