@@ -1,0 +1,130 @@
+// A pattern as text, with stacks across and tiers down:
+//
+//     tier   02   01
+//        2  L55    .
+//        1  L30  R30
+import ./pattern { Angle, Direction, Pattern, Rod, Row, Stack, Tier }
+
+const heading: Str = "tier"
+const no_rod: Str = "."
+const column_width = 4
+
+// Something that the planner has to mend, and the index of the line that it's on.
+pub data Mistake { line: Size, message: Text }
+
+// As much of a grid as could be read. The pattern leaves out the rows and cells that have mistakes.
+pub data Reading {
+  pattern: Pattern,
+  heading_line: Size,
+  tier_lines: Map<Tier, Size> = Map(),
+  mistakes: List<Mistake> = [],
+}
+
+pub fn stack_name(stack: Stack) -> Text { stack.zero_pad(2) }
+
+pub fn rod_code(rod: Rod) -> Text {
+  match rod.direction {
+    :left => "L{rod.angle}"
+    :right => "R{rod.angle}"
+  }
+}
+
+fn cell_code(cell: Rod?) -> Text {
+  if cell is some(rod) { rod_code(rod) } else { no_rod }
+}
+
+// Lines the words up with the grid's columns.
+pub fn print_line(label: Str, words: [Text]) -> Text {
+  var line = label.pad_start(column_width)
+  for word in words { line.add(" {word.pad_start(column_width)}") }
+  line
+}
+
+pub fn print(pattern: Pattern) -> Text {
+  var text = "{print_line(heading, pattern.stacks.map(stack_name))}\n"
+  for row in pattern.rows {
+    text.add("{print_line("{row.tier}", row.cells.map(cell_code))}\n")
+  }
+
+  text
+}
+
+fn parse_direction(letter: u8) -> Direction? {
+  match letter {
+    'L' | 'l' => :left
+    'R' | 'r' => :right
+    else => none
+  }
+}
+
+fn parse_rod(code: Str) -> Rod? {
+  direction = try parse_direction(try code.bytes.first())
+  Rod { direction, angle: try Angle.of(try code.bytes[1..].parse_digits(10)) }
+}
+
+fn parse_stack(word: Str) -> Stack? { Stack.of(try word.parse_digits(10)) }
+
+fn parse_tier(word: Str) -> Tier? { Tier.of(try word.parse_digits(10)) }
+
+// Blank lines and comments have no words.
+fn words_of(line: Str) -> List<Str> {
+  words = line.words().list()
+  if words.first() is some(first) and first.starts_with("#") { [] } else { words }
+}
+
+fn parse_heading(line: Size, words: [Str]) -> Pattern {
+  if words.first() != heading {
+    fail Mistake {
+      line,
+      message: "the grid has to begin with \"{heading}\" and the stacks' numbers",
+    }
+  }
+
+  var stacks = List<Stack>()
+  for word in words[1..] {
+    stack = parse_stack(word)
+      else fail Mistake { line, message: "\"{word}\" isn't a stack's number" }
+    stacks.push(stack)
+  }
+
+  Pattern(stacks) catch repeated {
+    fail Mistake { line, message: "stack {stack_name(repeated.stack)} has two columns" }
+  }
+}
+
+fn Reading.note(edit self, line: Size, take message: Text) {
+  @mistakes.push(Mistake { line, message })
+}
+
+fn Reading.read_row(edit self, line: Size, label: Str, codes: [Str]) {
+  tier = parse_tier(label) else return @note(line, "\"{label}\" isn't a tier's number")
+  @pattern.add_row(Row { tier, cells: codes.map(parse_rod) }) catch problem {
+    return @note(line, match problem {
+      :repeated_tier => "tier {tier} already has a row, and its castings can't take more rods"
+      :wrong_width => "expected {@pattern.stacks.size.with_noun("cell", "cells")}, one for each stack, but found {codes.size}"
+    })
+  }
+
+  @tier_lines[tier] = line
+  for column, code in codes {
+    if code == no_rod or parse_rod(code) is not none { continue }
+    stack = stack_name(@pattern.stacks[column])
+    @note(line, "stack {stack}: \"{code}\" should be a dot or one rod, from L0 to L90 or R0 to R90")
+  }
+}
+
+// Reads on past a mistake in a row, so that the planner sees them all at once. It fails only if
+// there's no heading to say which stack a cell is in.
+pub fn parse(text: Str) -> Reading {
+  lines = text.lines().map(words_of)
+  heading_line = lines.find_where(words => not words.is_empty())
+    else fail Mistake { line: 0, message: "there's no grid" }
+
+  var reading = Reading { pattern: parse_heading(heading_line, lines[heading_line]), heading_line }
+  for line in heading_line + 1..lines.size {
+    words = lines[line]
+    if words.first() is some(label) { reading.read_row(line, label, words[1..]) }
+  }
+
+  reading
+}
