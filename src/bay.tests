@@ -1,0 +1,45 @@
+import ./samples { bridge_csv, sample_bay, stacks_csv }
+
+fn problem_with(stacks: Str, bridge: Str) -> Text {
+  _ = Bay.parse(stacks, bridge) catch bad { return "{bad.file}: {bad.problem}" }
+  "none"
+}
+
+test "a stack's height comes from its row" {
+  bay = sample_bay()
+  expect [bay.height(2), bay.height(1), bay.height(3)] == [3, 1, 0]
+}
+
+test "an eye reaches both ends of its range, and the first row that reaches counts" {
+  bay = sample_bay()
+  expect [49, 50, 60, 61, 70, 71].map(angle => bay.reach_for(2, 2, Angle(angle))?.length_mm)
+    == [none, 4600, 4600, 5100, 5100, none]
+  expect bay.reach_for(2, 3, 60) is none
+  expect bay.reach_for(1, 2, 65) is none
+}
+
+test "a spreadsheet's export is read" {
+  bay = Bay.parse("\u{feff}height,stack,note\r\n 3 , 02 ,reefer\r\n", bridge_csv)
+  expect bay.loads == [Load { stack: 2, height: 3 }]
+}
+
+test "a bad table of stacks is refused" {
+  expect problem_with("stack,height\n", bridge_csv) == "stacks.csv: it lists no stacks"
+  expect problem_with("stack,height\n1,2\n01,3", bridge_csv)
+    == "stacks.csv: stack 1 is listed twice"
+  expect problem_with("stack,height\n1,-1", bridge_csv)
+    == "stacks.csv: height: must be from 0 to 99, on line 2"
+  expect problem_with("stack\n1", bridge_csv)
+    == "stacks.csv: height: there's no column with this name, on line 1"
+}
+
+test "a bad table of eyes is refused" {
+  expect problem_with(stacks_csv, "{bridge_csv}\nD,1,1,46,45,2400")
+    == "bridge.csv: min_angle is above max_angle, on line 7"
+  expect problem_with(stacks_csv, "{bridge_csv}\nD,1,0,30,45,2400")
+    == "bridge.csv: tier: must be from 1 to 99, on line 7"
+  expect problem_with(stacks_csv, "{bridge_csv}\nD,1,1,30,91,2400")
+    == "bridge.csv: max_angle: must be from 0 to 90 degrees, on line 7"
+  expect problem_with(stacks_csv, "{bridge_csv}\nD,1,1,30,45,0")
+    == "bridge.csv: length_mm: must be above 0, on line 7"
+}
