@@ -1,0 +1,58 @@
+// The files in a bay's folder.
+import file_changes { Snapshot }
+import io
+import ./approval { Approved }
+import ./bay { Bay, bridge_file, stacks_file }
+import ./grid
+
+pub fn pattern_path(folder: Path) -> Path { "{folder}/pattern.txt" }
+
+pub fn backup_path(folder: Path) -> Path { "{folder}/pattern.txt.bak" }
+
+pub fn read_bay(folder: Path) -> Bay {
+  Bay.parse(io.read_text("{folder}/{stacks_file}"), io.read_text("{folder}/{bridge_file}"))
+}
+
+pub fn read_pattern(folder: Path) -> Snapshot { file_changes.snapshot(pattern_path(folder)) }
+
+pub type Saved = first | replaced | unchanged
+
+// Saves the pattern in place of the one that the planner was shown, which is `seen`. It fails with
+// `changed` if someone else has saved another since then.
+pub fn save(folder: Path, seen: Snapshot, approved: Approved) -> Saved {
+  // What's replaced is the old pattern, and only once its bytes are safely in the backup.
+  claim before Snapshot.replace_if_unchanged(replaced, path, _, _) {
+    path == pattern_path(folder)
+      and replaced.bytes == seen.bytes
+      and if seen.bytes is some(old_text) {
+        any io.save(to, contents, durable) returned _ {
+          to == backup_path(folder) and contents == old_text and durable
+        }
+      }
+  }
+
+  // Nothing else is written but the approved pattern and that backup.
+  claim before Snapshot.replace_if_unchanged(_, _, text, _) {
+    text == grid.print(approved.pattern).bytes
+  }
+
+  claim before io.save(to, contents, _) {
+    to == backup_path(folder) and seen.bytes is some(old_text) and contents == old_text
+  }
+
+  claim never uses files except [files.read, io.lock, io.save, Snapshot.replace_if_unchanged]
+
+  // Without the lock and this early check, a planner whose save is refused could still overwrite
+  // the backup.
+  _lock = io.lock("{folder}/")
+  if read_pattern(folder).bytes != seen.bytes { fail io.error(pattern_path(folder), :changed) }
+
+  text = grid.print(approved.pattern)
+  if seen.bytes is some(old_text) {
+    if old_text == text.bytes { return :unchanged }
+    io.save(backup_path(folder), old_text)
+  }
+
+  seen.replace_if_unchanged(pattern_path(folder), text)
+  if seen.bytes is none { :first } else { :replaced }
+}

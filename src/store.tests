@@ -1,0 +1,71 @@
+import system { FakeDisk }
+import ./approval { approve }
+import ./samples { pattern_of, sample_bay }
+
+const older: Str = "tier   02\n   1  L30\n"
+const current: Str = "tier   02\n   1  L35\n"
+const newer: Str = "tier   02\n   1  L40\n"
+
+fn disk_with_pattern() -> FakeDisk {
+  var disk = FakeDisk.new()
+  disk.files["bay/pattern.txt"] = copy current.bytes
+  disk.files["bay/pattern.txt.bak"] = copy older.bytes
+  disk
+}
+
+with Fs, Disk, FileInfo, FileControl = disk_with_pattern()
+
+fn approved(text: Str) -> Approved { approve(sample_bay(), pattern_of(text)) }
+
+fn save_now(text: Str) -> Saved { save("bay", read_pattern("bay"), approved(text)) }
+
+fn holds(pattern: Str, backup: Str) -> Bool {
+  io.read_text("bay/pattern.txt") == pattern and io.read_text("bay/pattern.txt.bak") == backup
+}
+
+test "the old pattern is backed up before the new one is written" {
+  expect save_now(newer) == :replaced
+  expect holds(newer, backup: current)
+
+  // A file is written as a draft, which takes the file's name when it's published.
+  expect Disk.write_at(data: newer.bytes) called
+  expect before Disk.write_at(_, _, written) {
+    written != newer.bytes
+      or (Disk.write_at(data: current.bytes) returned :done and Disk.publish returned :done)
+  }
+}
+
+test "if the backup can't be made, the old pattern stays" {
+  Fs.denied = ["bay/pattern.txt.bak"]
+  expect save_now(newer) fails io.Error { reason: :denied, .. }
+  expect io.read_text("bay/pattern.txt") == current
+}
+
+test "a power cut at any point leaves the old pattern in its place or in the backup" {
+  cut_after = each(0..=20)
+  Disk.power_loss_after = cut_after
+  is_saved = (save_now(newer) == :replaced) catch _ { false }
+  Disk.restart(each(0..10))
+
+  if cut_after == 20 { expect is_saved }  // So no step of the save was left out.
+  expect holds(newer, backup: current)
+    or (not is_saved and (holds(current, backup: older) or holds(current, backup: current)))
+}
+
+test "the first pattern needs no backup" {
+  io.make_folders("new")
+  expect save("new", read_pattern("new"), approved(newer)) == :first
+  expect io.list_names("new") == ["pattern.txt"]
+}
+
+test "saving the same pattern again keeps the earlier backup" {
+  expect save_now(current) == :unchanged
+  expect holds(current, backup: older)
+}
+
+test "someone else's save is kept, and so is their backup" {
+  seen = Snapshot { bytes: each(none, some(copy older.bytes)) }
+  expect save_now(newer) == :replaced
+  expect save("bay", seen, approved("tier 1")) fails io.Error { reason: :changed, .. }
+  expect holds(newer, backup: current)
+}
