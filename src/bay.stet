@@ -71,3 +71,8 @@ pub fn Bay.reach_for(self, stack: Stack, tier: Tier, angle: Angle) -> read Reach
     reach.stack == stack and reach.tier == tier and reach.min_angle <= angle <= reach.max_angle
   })
 }
+
+// The height of the highest stack.
+pub fn Bay.top_tier(self) -> Height {
+  @loads.map(load => load.height).max() else panic("a bay has a stack")
+}
