@@ -1,0 +1,54 @@
+import ./pattern { Rod, Stack, Tier }
+import ./samples { bridge_csv, pattern_of, sample_bay }
+
+fn below_instructions(bay: Bay, saved: Str) -> Text {
+  worksheet(bay, saved).strip_prefix("{instructions}\n\n") else panic("the instructions come first")
+}
+
+test "a new grid has a dot for every cell up to the highest load" {
+  expect below_instructions(sample_bay(), "") == """
+    tier   02   01
+       3    .    .
+       2    .    .
+       1    .    .
+    #top    3    1
+
+    """
+}
+
+test "an empty bay still has a row" {
+  expect below_instructions(Bay.parse("stack,height\n4,0", bridge_csv), "")
+    == "tier   04\n   1    .\n#top    0\n"
+}
+
+test "a saved pattern follows the stow, but keeps the rods that are now outside it" {
+  expect below_instructions(sample_bay(), "tier 8 7 1\n5 . . .\n4 . . L60\n1 . R30 L45") == """
+    tier   02   01   07
+       4    .  L60    .
+       3    .    .    .
+       2    .    .    .
+       1    .  L45  R30
+    #top    3    1    0
+
+    """
+}
+
+test "a damaged pattern is shown as it is" {
+  damaged = each("tier 2 1\n1 L30 L3O\n", "1 L30 L30\n")
+  expect below_instructions(sample_bay(), damaged) == damaged
+}
+
+test "the worksheet reads back with exactly the saved rods" (
+  stacks: List<Stack>,
+  rods: List<(Tier, u8, Rod)>,
+) {
+  var saved = Pattern(Set.of(stacks).keys())
+  for (tier, column, rod) in rods {
+    if saved.has_tier(tier) { continue }
+    cells = List.filled_by(saved.stacks.size, at => if at == column { some(rod) } else { none })
+    saved.add_row(Row { tier, cells })
+  }
+
+  shown = pattern_of(worksheet(sample_bay(), grid.print(saved)))
+  expect Set.of(shown.lashings()) == Set.of(saved.lashings())
+}
