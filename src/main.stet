@@ -1,8 +1,9 @@
-// lash BAY
+// lash BAY [--resume DRAFT]
 //
 // Opens a bay's lashing pattern in the user's editor until every rod in it can be rigged. Then it
 // saves the pattern, and prints a count of its rods.
 import cli
+import file_changes
 import io
 import user
 import ./approval { Approved }
@@ -17,30 +18,45 @@ claim before store.save(folder, _, approved) {
   last store.read_bay(folder) returned bay and approved.bay == bay
 }
 
-claim never uses files except [files.read, store.save, user.any_editor]
+claim never uses files except [files.read, store.save, save_draft, user.any_editor]
 
 // Edits a deck bay's lashing pattern in your editor, and checks each rod against the bridge.
 data Options {
-  bay: cli.File,  // the bay's folder, which has stacks.csv and bridge.csv
+  bay: cli.File,      // the bay's folder, which has stacks.csv and bridge.csv
+  resume: cli.File?,  // open this draft in place of the saved pattern
 }
 
-Options is cli.Cli { bay as "BAY" }
+Options is cli.Cli { bay as "BAY", resume as "--resume DRAFT" }
 
-// The ways for editing to end without a pattern to save.
-type Stop = canceled | unmended(errors: List<Text>) | no_editor | editor_failed
+// The ways for editing to end with nothing saved.
+type Stop = canceled | unmended(errors: List<Text>) | no_editor | editor_failed | overtaken
 
-fn open_editor(text: Str) -> Text {
+// The planner's latest edits, which mustn't be lost if the pattern isn't saved.
+type Draft = nothing | in_memory(Text) | in_file(Path)
+
+fn open_editor(text: Str, edit draft: Draft) -> Text {
   match user.any_editor(text, io.temp_folder(), ".txt") {
-    :saved(edited) => if edited.is_blank() { fail Stop.canceled } else { edited }
+    :saved(edited) if edited.is_blank() => {
+      draft = :nothing
+      fail Stop.canceled
+    }
+    :saved(edited) => {
+      draft = :in_memory(edited)
+      edited
+    }
+    :draft_left(file, _) => {
+      draft = :in_file(file)
+      fail Stop.editor_failed
+    }
+    :failed(_) => fail Stop.editor_failed
     :no_editor => fail Stop.no_editor
-    :failed(_) | :draft_left(_, _) => fail Stop.editor_failed
   }
 }
 
-fn edit_until_approved(folder: Path, take opening: Text) -> Approved {
+fn edit_until_approved(folder: Path, take opening: Text, edit draft: Draft) -> Approved {
   var shown = opening
   loop {
-    edited = open_editor(shown)
+    edited = open_editor(shown, edit draft)
 
     // The stow may have changed while the editor was open.
     bay = store.read_bay(folder)
@@ -64,12 +80,45 @@ fn describe_save(folder: Path, saved: store.Saved) -> Text {
 
 fn tell(message: Str) { io.print_error("lash: {message}") }
 
-fn edit_and_save(folder: Path) -> Approved {
+fn edit_and_save(options: Options, edit draft: Draft) -> Approved {
+  folder = options.bay.path()
   bay = store.read_bay(folder)
   seen = store.read_pattern(folder)
-  approved = edit_until_approved(folder, worksheet(bay, (seen.bytes else []).utf8_lossy()))
-  tell(describe_save(folder, store.save(folder, seen, approved)))
+  opening = if options.resume is some(file) {
+    io.read(file.path()).utf8_lossy()
+  } else {
+    worksheet(bay, (seen.bytes else []).utf8_lossy())
+  }
+
+  approved = edit_until_approved(folder, opening, edit draft)
+  saved = store.save(folder, seen, approved) catch io.Error { reason: :changed, .. } {
+    fail Stop.overtaken
+  }
+
+  tell(describe_save(folder, saved))
   approved
+}
+
+fn save_draft(text: Str) -> Path {
+  folder = io.temp_folder()
+  (name, file) = file_changes.create_temp(folder)
+  file.add(text)
+  file.sync()
+  "{folder}/{name}"
+}
+
+fn keep(draft: Draft) {
+  file = match draft {
+    :nothing => return
+    :in_file(left) => left
+    :in_memory(text) => save_draft(text) catch e {
+      return tell(
+        "your edits couldn't be kept ({e.unquoted()}), so here they are:\n{text.lines().join("\n")}"
+      )
+    }
+  }
+
+  tell("your edits are kept. To go on with them, add --resume {file.display()}")
 }
 
 // Says what happened, and returns the exit code.
@@ -85,18 +134,23 @@ fn report_stop(stop: Stop) -> u8 {
       report(1, "the errors weren't mended, so nothing was saved:\n  {errors.join("\n  ")}")
     :editor_failed =>
       report(1, "the editor didn't start or quit with an error, so nothing was saved")
+    :overtaken => report(1, "someone else changed the pattern meanwhile, so yours wasn't saved")
     :no_editor => report(2, "set VISUAL or EDITOR to your editor's command")
   }
 }
 
 fn main() -> u8 {
   options = cli.read<Options>("lash") catch e { return cli.report(e) }
-  approved = edit_and_save(options.bay.path()) catch e {
-    return match e {
+  var draft = Draft.nothing
+  approved = edit_and_save(options, edit draft) catch e {
+    exit_code = match e {
       Stop(stop) => report_stop(stop)
       BadTable(bad) => report(2, "{bad.file}: {bad.problem}")
       io.Error(problem) => report(2, problem.unquoted())
     }
+
+    keep(draft)
+    return exit_code
   }
 
   io.write_stdout(gang.report(approved)) catch e {

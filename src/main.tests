@@ -1,4 +1,5 @@
 // These tests run the real main on a simulated machine, where a script plays the planner.
+import sim
 import tasks
 import server/scenarios { CommandResult, read_file, run_command, start_command, write_file }
 import ./samples { bridge_csv, stacks_csv }
@@ -140,5 +141,85 @@ test "a count that can't be printed is reported, and the pattern stays saved" wi
     planner.close_output()
     expect planner.wait_for_exit(1m) == 3
     expect read_file("bay/pattern.txt") == new_grid
+  })
+}
+
+fn draft_named_in(stderr: Str) -> Text {
+  rest = stderr.cut_text("add --resume ").1 else panic("no draft is named")
+  rest.cut('\n').0
+}
+
+test "errors that are left as they are end the run, and the edits can be resumed" with scenarios {
+  with_bay([Turn { typed: bad_grid }, Turn {}, Turn { typed: new_grid }], () => {
+    run = run_command("bay")
+    expect run.exit_code == 1 and run.stdout == ""
+    expect run.stderr.starts_with(
+      "lash: the errors weren't mended, so nothing was saved:\n  {bad_rod}\n"
+    )
+    expect is_untouched()
+
+    expect run_command("bay --resume {draft_named_in(run.stderr)}").exit_code == 0
+    expect Planner.grids_seen()[2] == Planner.grids_seen()[1]
+    expect read_file("bay/pattern.txt") == new_grid
+  })
+}
+
+test "an editor that quits with an error saves nothing, but the latest edits are kept"
+    with scenarios {
+  last_typed = each(none, some(new_grid))
+  with_bay([Turn { typed: bad_grid }, Turn { typed: last_typed, exit_code: 1 }], () => {
+    run = run_command("bay")
+    expect run.exit_code == 1
+    expect is_untouched()
+    expect read_file(draft_named_in(run.stderr)) == (last_typed else bad_grid)
+  })
+}
+
+test "edits are kept if a table goes bad while the editor is open" with scenarios {
+  with_bay([Turn { typed: new_grid, takes: 1m }], () => {
+    planner = start_command("bay")
+    _ = tasks.sleep(10s)
+    write_file("bay/bridge.csv", "")
+
+    expect planner.wait_for_exit(2m) == 2
+    expect is_untouched()
+    expect read_file(draft_named_in(planner.stderr())) == new_grid
+  })
+}
+
+test "edits are printed if the disk has no room for them" with scenarios {
+  with_bay([Turn { typed: bad_grid }, Turn { takes: 1m }], () => {
+    planner = start_command("bay")
+    _ = tasks.sleep(10s)
+    scenarios.set_disk_fault(:full)
+
+    expect planner.wait_for_exit(2m) == 1
+    expect planner.stderr().contains("so here they are:\n{Planner.grids_seen()[1]}")
+  })
+}
+
+// The first planner is paused at each file operation in turn, while the second one edits and saves.
+test "of two planners at once, neither loses their work" with scenarios {
+  other_grid = new_grid.replace("R55", "L70")
+  with_bay([Turn { typed: new_grid }, Turn { typed: other_grid }], () => {
+    operation = each(1..=100)
+
+    // The pause stays under 30s, after which a stalled read fails as it would on a dead disk.
+    (first, paused) =
+      sim.pause_at_file_operation(operation, 10s, () => run_command("bay"), _ => run_command("bay"))
+
+    if operation == 100 { expect paused is none }  // So no operation was left out.
+    second = paused else return
+    pattern = read_file("bay/pattern.txt")
+    backup = read_file("bay/pattern.txt.bak")
+    var loser_has = backup
+    if first.exit_code != 0 or second.exit_code != 0 {
+      expect first.exit_code + second.exit_code == 1
+      expect backup == old_grid
+      loser_has = read_file(draft_named_in(first.stderr + second.stderr))
+    }
+
+    expect (pattern == new_grid and loser_has == other_grid)
+      or (pattern == other_grid and loser_has == new_grid)
   })
 }
