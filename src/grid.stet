@@ -4,6 +4,7 @@
 //        2  L55    .
 //        1  L30  R30
 import ./pattern { Angle, Direction, Pattern, Rod, Row, Stack, Tier }
+import ./proofs/words { add_line, is_plain, is_whole_lines, is_word, padded_word, words_join }
 
 const heading: Str = "tier"
 const no_rod: Str = "."
@@ -20,9 +21,44 @@ pub data Reading {
   mistakes: List<Mistake> = [],
 }
 
-pub fn stack_name(stack: Stack) -> Text { stack.zero_pad(2) }
+// What it means for text to spell a pattern. The printer and the parser are each proved against
+// these, and share no code.
+spec fn spells_cell(word: [u8], cell: Rod?) -> Bool {
+  rod = cell else return word == "."
+  word.size > 0
+    and word[0] == (if rod.direction is :left { 'L' } else { 'R' })
+    and word[1..].parse_digits(10) == some(rod.angle)
+}
+
+spec fn spells_row(words: [[u8]], row: Row) -> Bool {
+  words.size == row.cells.size + 1
+    and words[0].parse_digits(10) == some(row.tier)
+    and every column, cell in row.cells { spells_cell(words[column + 1], cell) }
+}
+
+spec fn spells_heading(words: [[u8]], stacks: [Stack]) -> Bool {
+  words.size == stacks.size + 1
+    and words[0] == "tier"
+    and every column, stack in stacks { words[column + 1].parse_digits(10) == some(stack) }
+}
+
+spec fn spells(lines: [[u8]], stacks: [Stack], rows: [Row]) -> Bool {
+  lines.size == rows.size + 1
+    and spells_heading(lines[0].word_list(), stacks)
+    and every at, row in rows { spells_row(lines[at + 1].word_list(), row) }
+}
+
+pub fn stack_name(stack: Stack) -> Text {
+  claim is_word(result) and result.bytes.parse_digits(10) == some(stack)
+
+  proof number_reads_back(stack, 2)
+  stack.zero_pad(2)
+}
 
 pub fn rod_code(rod: Rod) -> Text {
+  claim is_word(result) and spells_cell(result, rod)
+
+  proof number_reads_back(rod.angle, 0)
   match rod.direction {
     :left => "L{rod.angle}"
     :right => "R{rod.angle}"
@@ -30,20 +66,68 @@ pub fn rod_code(rod: Rod) -> Text {
 }
 
 fn cell_code(cell: Rod?) -> Text {
+  claim is_word(result) and spells_cell(result, cell)
+
   if cell is some(rod) { rod_code(rod) } else { no_rod }
 }
 
 // Lines the words up with the grid's columns.
 pub fn print_line(label: Str, words: [Text]) -> Text {
+  spec are_words = is_word(label) and every word in words { is_word(word) }
+  claim if are_words {
+    is_plain(result) and result.bytes.word_list() == [label] + words
+  }
+
   var line = label.pad_start(column_width)
-  for word in words { line.add(" {word.pad_start(column_width)}") }
+  prove if are_words { is_plain(line) and line.bytes.word_list() == [label] } by {
+    padded_word(label, column_width)
+  }
+
+  for at, word in words {
+    invariant if are_words {
+      is_plain(line) and line.bytes.word_list() == [label] + words[..at]
+    }
+
+    padded = word.pad_start(column_width)
+    prove if are_words { is_plain(padded) and padded.bytes.word_list() == [word] } by {
+      padded_word(word, column_width)
+    }
+
+    proof words_join(line, padded)
+    line.add(" {padded}")
+  }
+
   line
 }
 
+fn print_heading(stacks: [Stack]) -> Text {
+  claim is_plain(result) and spells_heading(result.bytes.word_list(), stacks)
+
+  print_line(heading, stacks.map(stack_name))
+}
+
+fn print_row(row: Row) -> Text {
+  claim is_plain(result) and spells_row(result.bytes.word_list(), row)
+
+  proof number_reads_back(row.tier, 0)
+  print_line("{row.tier}", row.cells.map(cell_code))
+}
+
 pub fn print(pattern: Pattern) -> Text {
-  var text = "{print_line(heading, pattern.stacks.map(stack_name))}\n"
-  for row in pattern.rows {
-    text.add("{print_line("{row.tier}", row.cells.map(cell_code))}\n")
+  claim spells(result.lines(), pattern.stacks, pattern.rows)
+
+  first_line = print_heading(pattern.stacks)
+  proof add_line("", first_line)
+  var text = "{first_line}\n"
+  for at, row in pattern.rows {
+    invariant is_whole_lines(text)
+      and text.bytes.line_list().size > 0
+      and is_plain(text.bytes.line_list()[0])
+    invariant spells(text.bytes.line_list(), pattern.stacks, pattern.rows[..at])
+
+    line = print_row(row)
+    proof add_line(text, line)
+    text.add("{line}\n")
   }
 
   text
