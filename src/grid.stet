@@ -142,6 +142,10 @@ fn parse_direction(letter: u8) -> Direction? {
 }
 
 fn parse_rod(code: Str) -> Rod? {
+  claim every cell: Rod? {
+    if spells_cell(code, cell) { result == cell }
+  }
+
   direction = try parse_direction(try code.bytes.first())
   Rod { direction, angle: try Angle.of(try code.bytes[1..].parse_digits(10)) }
 }
@@ -152,11 +156,20 @@ fn parse_tier(word: Str) -> Tier? { Tier.of(try word.parse_digits(10)) }
 
 // Blank lines and comments have no words.
 fn words_of(line: Str) -> List<Str> {
+  spec all = line.bytes.word_list()
+  claim if all.size > 0 and not all[0].starts_with("#") { result == all }
+
   words = line.words().list()
   if words.first() is some(first) and first.starts_with("#") { [] } else { words }
 }
 
 fn parse_heading(line: Size, words: [Str]) -> Pattern {
+  claim every printed: Pattern {
+    if spells_heading(words, printed.stacks) {
+      succeeds and result.stacks == printed.stacks and result.rows.is_empty()
+    }
+  }
+
   if words.first() != heading {
     fail Mistake {
       line,
@@ -165,7 +178,11 @@ fn parse_heading(line: Size, words: [Str]) -> Pattern {
   }
 
   var stacks = List<Stack>()
-  for word in words[1..] {
+  for at, word in words[1..] {
+    invariant every printed: Pattern {
+      if spells_heading(words, printed.stacks) { stacks == printed.stacks[..at] }
+    }
+
     stack = parse_stack(word)
       else fail Mistake { line, message: "\"{word}\" isn't a stack's number" }
     stacks.push(stack)
@@ -181,6 +198,16 @@ fn Reading.note(edit self, line: Size, take message: Text) {
 }
 
 fn Reading.read_row(edit self, line: Size, label: Str, codes: [Str]) {
+  claim every row: Row {
+    if spells_row([label] + codes, row)
+        and row.cells.size == (old @pattern).stacks.size
+        and not (old @pattern).has_tier(row.tier) {
+      @pattern.rows == (old @pattern).rows + [row] and @mistakes == old @mistakes
+    }
+  }
+
+  claim @pattern.stacks == (old @pattern).stacks
+
   tier = parse_tier(label) else return @note(line, "\"{label}\" isn't a tier's number")
   @pattern.add_row(Row { tier, cells: codes.map(parse_rod) }) catch problem {
     return @note(line, match problem {
@@ -200,15 +227,35 @@ fn Reading.read_row(edit self, line: Size, label: Str, codes: [Str]) {
 // Reads on past a mistake in a row, so that the planner sees them all at once. It fails only if
 // there's no heading to say which stack a cell is in.
 pub fn parse(text: Str) -> Reading {
+  claim every printed: Pattern {
+    if spells(text.lines(), printed.stacks, printed.rows) {
+      succeeds and result.pattern == printed and result.mistakes.is_empty()
+    }
+  }
+
   lines = text.lines().map(words_of)
   heading_line = lines.find_where(words => not words.is_empty())
     else fail Mistake { line: 0, message: "there's no grid" }
 
   var reading = Reading { pattern: parse_heading(heading_line, lines[heading_line]), heading_line }
   for line in heading_line + 1..lines.size {
+    invariant every printed: Pattern {
+      if spells(text.lines(), printed.stacks, printed.rows) {
+        heading_line == 0
+          and reading.mistakes.is_empty()
+          and reading.pattern.stacks == printed.stacks
+          and reading.pattern.rows == printed.rows[..line - 1]
+      }
+    }
+
     words = lines[line]
     if words.first() is some(label) { reading.read_row(line, label, words[1..]) }
   }
 
   reading
+}
+
+pub proof fn printed_grid_reads_back(pattern: Pattern) {
+  claim parse(print(pattern)).pattern == pattern
+  claim parse(print(pattern)).mistakes.is_empty()
 }
