@@ -1,0 +1,30 @@
+#!/bin/sh
+# The largest bay: 100 stacks of 99 containers, each with a rod and three rows of eyes.
+set -eu
+unset VISUAL
+mkdir bay drafts
+export TMPDIR="$PWD/drafts"
+
+awk 'BEGIN { print "stack,height"; for (s = 0; s < 100; s++) print s ",99" }' > bay/stacks.csv
+awk 'BEGIN {
+  print "eye,stack,tier,min_angle,max_angle,length_mm"
+  for (e = 1; e <= 3; e++) for (s = 0; s < 100; s++) for (t = 1; t < 100; t++)
+    print s "-" e "," s "," t "," e * 20 "," e * 20 + 19 "," e * 1000
+}' > bay/bridge.csv
+
+# An editor that puts the rod $1 in every empty cell of the grid $2.
+cat > fill <<'END'
+sed "/^#/!s/[.]/$1/g" "$2" > edited
+cat edited > "$2"
+END
+
+code=0
+EDITOR='sh fill L80' "$PROGRAM" bay 2> err || code=$?
+test "$code" = 1
+test "$(grep -c 'no eye reaches it at 80 degrees' err)" = 9900
+test ! -e bay/pattern.txt
+
+EDITOR='sh fill L79' "$PROGRAM" bay > out
+printf '  length  rods\n 3000 mm  9900\n   total  9900\n' | diff - out
+EDITOR=true "$PROGRAM" bay | diff - out
+test ! -e bay/pattern.txt.bak
