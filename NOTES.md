@@ -21,3 +21,20 @@
 6. The gang's count has every saved rod once, under its length.
 7. Nobody's work is dropped without a word: not a saved rod, not a planner's edits, and not a pattern
    that someone else saved meanwhile.
+
+## Other rules
+- Stacks are numbered 0 to 99 and tiers 1 to 99, as in a stowage position. Angles are 0 to 90.
+- stacks.csv has to list at least one stack, and none twice. Both tables may have extra columns.
+- The tables are read again each time the editor closes, since the stow may have changed.
+- The editor is the one in VISUAL, or else EDITOR.
+- A rod's code may be in lower case. A line that begins with `#` is a comment, and isn't saved.
+- A grid needs a column for each of the bay's stacks, and a row for each loaded tier.
+- A rod above the load gets that error alone, whatever its angle. An unlisted stack counts as empty.
+- A saved rod that the stow has since left without a container is still shown, for the planner to
+  take off.
+- A damaged pattern.txt is opened as it is, to be mended.
+- Only one backup is kept. Saving an unchanged pattern writes nothing, so the backup stays.
+- A save is refused if someone else changed the pattern while the editor was open.
+- Edits that weren't saved are kept in the temporary folder, unless the planner canceled. If they
+  can't be kept, they're printed.
+- A table can't be a symbolic link to a file outside the bay's folder.
