@@ -51,14 +51,12 @@ spec fn spells(lines: [[u8]], stacks: [Stack], rows: [Row]) -> Bool {
 pub fn stack_name(stack: Stack) -> Text {
   claim is_word(result) and result.bytes.parse_digits(10) == some(stack)
 
-  proof number_reads_back(stack, 2)
   stack.zero_pad(2)
 }
 
 pub fn rod_code(rod: Rod) -> Text {
   claim is_word(result) and spells_cell(result, rod)
 
-  proof number_reads_back(rod.angle, 0)
   match rod.direction {
     :left => "L{rod.angle}"
     :right => "R{rod.angle}"
@@ -79,16 +77,12 @@ pub fn print_line(label: Str, words: [Text]) -> Text {
   }
 
   var line = label.pad_start(column_width)
-  prove if are_words { is_plain(line) and line.bytes.word_list() == [label] } by {
-    padded_word(label, column_width)
-  }
+  prove if are_words { is_plain(line) and line.bytes.word_list() == [label] }
 
-  for at, word in words {
-    invariant if are_words {
-      is_plain(line) and line.bytes.word_list() == [label] + words[..at]
-    }
-
+  for word in words {
     padded = word.pad_start(column_width)
+
+    // Padding adds no word, and the space keeps this word apart from the one before it.
     prove if are_words { is_plain(padded) and padded.bytes.word_list() == [word] } by {
       padded_word(word, column_width)
     }
@@ -109,7 +103,6 @@ fn print_heading(stacks: [Stack]) -> Text {
 fn print_row(row: Row) -> Text {
   claim is_plain(result) and spells_row(result.bytes.word_list(), row)
 
-  proof number_reads_back(row.tier, 0)
   print_line("{row.tier}", row.cells.map(cell_code))
 }
 
@@ -117,7 +110,6 @@ pub fn print(pattern: Pattern) -> Text {
   claim spells(result.lines(), pattern.stacks, pattern.rows)
 
   first_line = print_heading(pattern.stacks)
-  proof add_line("", first_line)
   var text = "{first_line}\n"
   for at, row in pattern.rows {
     invariant is_whole_lines(text)
@@ -126,6 +118,8 @@ pub fn print(pattern: Pattern) -> Text {
     invariant spells(text.bytes.line_list(), pattern.stacks, pattern.rows[..at])
 
     line = print_row(row)
+
+    // A row has no line break in it, so it adds exactly one line.
     proof add_line(text, line)
     text.add("{line}\n")
   }
@@ -178,11 +172,7 @@ fn parse_heading(line: Size, words: [Str]) -> Pattern {
   }
 
   var stacks = List<Stack>()
-  for at, word in words[1..] {
-    invariant every printed: Pattern {
-      if spells_heading(words, printed.stacks) { stacks == printed.stacks[..at] }
-    }
-
+  for word in words[1..] {
     stack = parse_stack(word)
       else fail Mistake { line, message: "\"{word}\" isn't a stack's number" }
     stacks.push(stack)

@@ -90,22 +90,11 @@ pub fn Pattern.lashings(self) -> List<Lashing> {
 
   var lashings = List<Lashing>()
   for at, row in @rows {
-    invariant has_one_rod_per_container(lashings)
     invariant every lashing in lashings {
       every later in at..@rows.size { lashing.tier != @rows[later].tier }
     }
 
     for column, cell in row.cells {
-      invariant has_one_rod_per_container(lashings)
-      invariant every lashing in lashings {
-        every later in at + 1..@rows.size { lashing.tier != @rows[later].tier }
-      }
-
-      invariant every lashing in lashings {
-        lashing.tier != row.tier
-          or every later in column..@stacks.size { lashing.stack != @stacks[later] }
-      }
-
       if cell is some(rod) {
         lashings.push(Lashing { stack: @stacks[column], tier: row.tier, rod })
       }
