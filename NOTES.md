@@ -37,4 +37,7 @@
 - A save is refused if someone else changed the pattern while the editor was open.
 - Edits that weren't saved are kept in the temporary folder, unless the planner canceled. If they
   can't be kept, they're printed.
+- A draft's name ends with a stamp of the saved pattern that it was begun from. If another has been
+  saved since, or the draft was renamed, `--resume` lists the cells that differ, above a `??` line.
+  The grid isn't saved until that line is deleted, and the cells that still differ are then printed.
 - A table can't be a symbolic link to a file outside the bay's folder.

@@ -10,6 +10,9 @@ const heading: Str = "tier"
 const no_rod: Str = "."
 const column_width = 4
 
+// Begins a line that the planner has to delete, to confirm that a draft may replace newer work.
+pub const hold_mark: Str = "??"
+
 // Something that the planner has to mend, and the index of the line that it's on.
 pub data Mistake { line: Size, message: Text }
 
@@ -63,7 +66,7 @@ pub fn rod_code(rod: Rod) -> Text {
   }
 }
 
-fn cell_code(cell: Rod?) -> Text {
+pub fn cell_code(cell: Rod?) -> Text {
   claim is_word(result) and spells_cell(result, cell)
 
   if cell is some(rod) { rod_code(rod) } else { no_rod }
@@ -197,6 +200,13 @@ fn Reading.read_row(edit self, line: Size, label: Str, codes: [Str]) {
   }
 
   claim @pattern.stacks == (old @pattern).stacks
+
+  if label == hold_mark {
+    return @note(
+      line,
+      "this would replace someone else's pattern, so delete the {hold_mark} line to confirm",
+    )
+  }
 
   tier = parse_tier(label) else return @note(line, "\"{label}\" isn't a tier's number")
   @pattern.add_row(Row { tier, cells: codes.map(parse_rod) }) catch problem {

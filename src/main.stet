@@ -8,6 +8,7 @@ import io
 import user
 import ./approval { Approved }
 import ./bay { BadTable }
+import ./draft { differences, stamp_of, was_begun_from, with_warning }
 import ./gang
 import ./review { review }
 import ./store
@@ -18,7 +19,7 @@ claim before store.save(folder, _, approved) {
   last store.read_bay(folder) returned bay and approved.bay == bay
 }
 
-claim never uses files except [files.read, store.save, save_draft, user.any_editor]
+claim never uses files except [files.read, store.save, save_draft, stamp_draft, user.any_editor]
 
 // Edits a deck bay's lashing pattern in your editor, and checks each rod against the bridge.
 data Options {
@@ -32,20 +33,23 @@ Options is cli.Cli { bay as "BAY", resume as "--resume DRAFT" }
 type Stop = canceled | unmended(errors: List<Text>) | no_editor | editor_failed | overtaken
 
 // The planner's latest edits, which mustn't be lost if the pattern isn't saved.
-type Draft = nothing | in_memory(Text) | in_file(Path)
+type Edits = nothing | in_memory(Text) | in_file(Path)
 
-fn open_editor(text: Str, edit draft: Draft) -> Text {
+// The stamp is that of the saved pattern that the edits are meant to replace.
+data Draft { edits: Edits = :nothing, stamp: Text = "" }
+
+fn open_editor(text: Str, edit edits: Edits) -> Text {
   match user.any_editor(text, io.temp_folder(), ".txt") {
     :saved(edited) if edited.is_blank() => {
-      draft = :nothing
+      edits = :nothing
       fail Stop.canceled
     }
     :saved(edited) => {
-      draft = :in_memory(edited)
+      edits = :in_memory(edited)
       edited
     }
     :draft_left(file, _) => {
-      draft = :in_file(file)
+      edits = :in_file(file)
       fail Stop.editor_failed
     }
     :failed(_) => fail Stop.editor_failed
@@ -53,10 +57,10 @@ fn open_editor(text: Str, edit draft: Draft) -> Text {
   }
 }
 
-fn edit_until_approved(folder: Path, take opening: Text, edit draft: Draft) -> Approved {
+fn edit_until_approved(folder: Path, take opening: Text, edit edits: Edits) -> Approved {
   var shown = opening
   loop {
-    edited = open_editor(shown, edit draft)
+    edited = open_editor(shown, edit edits)
 
     // The stow may have changed while the editor was open.
     bay = store.read_bay(folder)
@@ -80,22 +84,34 @@ fn describe_save(folder: Path, saved: store.Saved) -> Text {
 
 fn tell(message: Str) { io.print_error("lash: {message}") }
 
+fn tell_undone(undone: [Text]) {
+  if undone.is_empty() { return }
+  tell("the old pattern may have been newer than your draft:\n  {undone.join("\n  ")}")
+}
+
 fn edit_and_save(options: Options, edit draft: Draft) -> Approved {
   folder = options.bay.path()
   bay = store.read_bay(folder)
   seen = store.read_pattern(folder)
+  old_bytes = seen.bytes else []
+  old_text = old_bytes.utf8_lossy()
+  draft.stamp = stamp_of(old_bytes)
+
+  is_stale = options.resume is some(file) and not was_begun_from(file.path().display(), old_bytes)
   opening = if options.resume is some(file) {
-    io.read(file.path()).utf8_lossy()
+    resumed = io.read(file.path()).utf8_lossy()
+    if is_stale { with_warning(resumed, old_text) } else { resumed }
   } else {
-    worksheet(bay, (seen.bytes else []).utf8_lossy())
+    worksheet(bay, old_text)
   }
 
-  approved = edit_until_approved(folder, opening, edit draft)
+  approved = edit_until_approved(folder, opening, edit draft.edits)
   saved = store.save(folder, seen, approved) catch io.Error { reason: :changed, .. } {
     fail Stop.overtaken
   }
 
   tell(describe_save(folder, saved))
+  if is_stale { tell_undone(differences(old_text, approved.pattern)) }
   approved
 }
 
@@ -107,8 +123,18 @@ fn save_draft(text: Str) -> Path {
   "{folder}/{name}"
 }
 
+// Returns the draft's new name. One that can't be renamed is still safe to resume, with a warning.
+fn stamp_draft(file: Path, stamp: Str) -> Path {
+  folder = io.temp_folder()
+  shown = file.display()
+  name = shown.cut_last('/').1 else shown
+  stamped: Path = "{folder}/{name}.{stamp}"
+  io.rename("{folder}/{name}", stamped, durable: false) catch _ { return file }
+  stamped
+}
+
 fn keep(draft: Draft) {
-  file = match draft {
+  file = match draft.edits {
     :nothing => return
     :in_file(left) => left
     :in_memory(text) => save_draft(text) catch e {
@@ -118,7 +144,8 @@ fn keep(draft: Draft) {
     }
   }
 
-  tell("your edits are kept. To go on with them, add --resume {file.display()}")
+  kept = stamp_draft(file, draft.stamp)
+  tell("your edits are kept. To go on with them, add --resume {kept.display()}")
 }
 
 // Says what happened, and returns the exit code.
@@ -141,7 +168,7 @@ fn report_stop(stop: Stop) -> u8 {
 
 fn main() -> u8 {
   options = cli.read<Options>("lash") catch e { return cli.report(e) }
-  var draft = Draft.nothing
+  var draft = Draft {}
   approved = edit_and_save(options, edit draft) catch e {
     exit_code = match e {
       Stop(stop) => report_stop(stop)

@@ -198,6 +198,75 @@ test "edits are printed if the disk has no room for them" with scenarios {
   })
 }
 
+const first_draft: Str = "tier   02   01\n   3    .    .\n   2  R55    .\n   1  L30    .\n"
+const second_grid: Str = "tier   02   01\n   3    .    .\n   2    .    .\n   1  L30  R45\n"
+
+const saved_line: Str =
+  "lash: saved bay/pattern.txt, and the old pattern is in bay/pattern.txt.bak\n"
+
+// Leaves `first_draft` in a draft, and then has a second planner save. Later turns are the scene's.
+fn with_overtaken_draft(turns: [Turn], scene: fn(Str)) {
+  is_editor_open = each(false, true)
+  first = if is_editor_open {
+    Turn { typed: first_draft, takes: 1m }
+  } else {
+    Turn { typed: first_draft, exit_code: 1 }
+  }
+
+  with_bay([first, Turn { typed: second_grid }] + turns, () => {
+    planner = start_command("bay")
+    _ = tasks.sleep(10s)
+    expect run_command("bay").exit_code == 0
+    expect planner.wait_for_exit(2m) == 1
+    scene(draft_named_in(planner.stderr()))
+  })
+}
+
+test "a resumed draft can't replace a newer pattern until its planner confirms" with scenarios {
+  with_overtaken_draft([Turn {}, Turn {}, Turn {}, Turn {}], draft => {
+    run = run_command("bay --resume {draft}")
+    expect run.exit_code == 1
+    expect run.stderr.contains("this would replace someone else's pattern")
+    expect Planner.grids_seen()[2].starts_with(first_draft)
+    for shown in Planner.grids_seen()[2..] {
+      expect shown.contains("#? stack 01, tier 1: R45 in that pattern, . in yours\n")
+    }
+
+    // Nor does it get through as the draft of a draft.
+    expect run_command("bay --resume {draft_named_in(run.stderr)}").exit_code == 1
+    expect read_file("bay/pattern.txt") == second_grid
+    expect read_file("bay/pattern.txt.bak") == old_grid
+  })
+}
+
+test "a planner who replaces a newer pattern is told what differs" with scenarios {
+  with_overtaken_draft([Turn { typed: first_draft }], draft => {
+    run = run_command("bay --resume {draft}")
+    expect run.exit_code == 0
+    expect run.stderr == """
+      {saved_line}lash: the old pattern may have been newer than your draft:
+        stack 02, tier 2: . in that pattern, R55 in yours
+        stack 01, tier 1: R45 in that pattern, . in yours
+
+      """
+
+    expect read_file("bay/pattern.txt") == first_draft
+    expect read_file("bay/pattern.txt.bak") == second_grid
+  })
+}
+
+test "a draft that nobody overtook needs no confirming, unless it was renamed" with scenarios {
+  with_bay([Turn { typed: new_grid, exit_code: 1 }, Turn {}, Turn {}, Turn {}], () => {
+    draft = draft_named_in(run_command("bay").stderr)
+    write_file("/tmp/renamed", new_grid)
+    expect run_command("bay --resume /tmp/renamed").exit_code == 1
+    expect is_untouched()
+
+    expect run_command("bay --resume {draft}").stderr == saved_line
+    expect read_file("bay/pattern.txt") == new_grid
+  })
+}
+
 // The first planner is paused at each file operation in turn, while the second one edits and saves.
 test "of two planners at once, neither loses their work" with scenarios {
   other_grid = new_grid.replace("R55", "L70")

@@ -47,6 +47,8 @@ pub fn Pattern.new(stacks: [Stack]) -> Pattern {
   Pattern { stacks: copy stacks, rows: [] }
 }
 
+pub fn Pattern.empty() -> Pattern { Pattern { stacks: [], rows: [] } }
+
 pub fn Pattern.has_tier(self, tier: Tier) -> Bool { @rows.any(row => row.tier == tier) }
 
 // Adds a row below the others.

@@ -28,11 +28,8 @@ fn fit_to_bay(bay: Bay, saved: Pattern) -> Pattern {
 }
 
 // Returns none if the text is damaged. A blank one has no rods.
-fn read_saved(text: Str) -> Pattern? {
-  if text.is_blank() {
-    return Pattern([]) catch _ { panic("no stack is repeated") }
-  }
-
+pub fn read_saved(text: Str) -> Pattern? {
+  if text.is_blank() { return Pattern.empty() }
   reading = grid.parse(text) catch _ { return none }
   if reading.mistakes.is_empty() { reading.pattern } else { none }
 }

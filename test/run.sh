@@ -29,3 +29,28 @@ EDITOR='cp second' "$PROGRAM" bay > out
 printf 'tier   02   01\n   2    .    .\n   1  R30    .\n' | diff - bay/pattern.txt
 diff first bay/pattern.txt.bak
 test -z "$(ls -A drafts)"
+
+# One planner's editor fails, a second planner saves, and the first resumes from the draft.
+printf 'tier 2 1\n2 L55 .\n1 . .\n' > mine
+echo 'cat mine > "$1"; exit 1' > crash
+if EDITOR='sh crash' "$PROGRAM" bay 2> err; then exit 1; fi
+draft=$(sed -n 's/.*add --resume //p' err)
+printf 'tier 2 1\n2 . .\n1 R45 .\n' > theirs
+EDITOR='cp theirs' "$PROGRAM" bay > out
+if EDITOR=true "$PROGRAM" bay --resume "$draft" 2> err; then exit 1; fi
+grep -q R45 bay/pattern.txt
+
+# The first planner copies the second's rod, and confirms.
+cat > merge <<'END'
+grep -q '^#? stack 02, tier 1: R45 in that pattern' "$1" || exit 1
+sed -e '/^??/d' -e 's/^1 .*/1 R45 ./' "$1" > edited
+cat edited > "$1"
+END
+
+EDITOR='sh merge' "$PROGRAM" bay --resume "$draft" > out
+printf 'tier   02   01\n   2  L55    .\n   1  R45    .\n' | diff - bay/pattern.txt
+
+# A draft that nobody overtook is found by its stamp, and saved as it is.
+if EDITOR='sh crash' "$PROGRAM" bay 2> err; then exit 1; fi
+EDITOR=true "$PROGRAM" bay --resume "$(sed -n 's/.*add --resume //p' err)" > out
+diff first bay/pattern.txt

@@ -1,0 +1,59 @@
+// Resuming a draft, when someone else may have saved a pattern since it was begun.
+import codec
+import sha256
+import ./grid { cell_code, hold_mark, stack_name }
+import ./pattern { Pattern, Stack, Tier }
+import ./worksheet { read_saved }
+
+// These comments outlast the errors, which are replaced each time that the grid reopens.
+const difference_mark: Str = "#?"
+
+// A draft's name ends with the stamp of the saved pattern that its planner was shown.
+pub fn stamp_of(saved: [u8]) -> Text { codec.hex(sha256.sha256(saved)[..8]) }
+
+// A draft that was renamed has no stamp, so it may have been begun from any pattern.
+pub fn was_begun_from(draft_name: Str, saved: [u8]) -> Bool {
+  draft_name.ends_with(".{stamp_of(saved)}")
+}
+
+fn differing_cells(saved: Pattern, drafted: Pattern) -> List<(Stack, Tier)> {
+  var cells = List<(Stack, Tier)>()
+  for tier in reverse 1..=99 {
+    for stack in 0..=99 {
+      if saved.rod_at(stack, tier) != drafted.rod_at(stack, tier) { cells.push((stack, tier)) }
+    }
+  }
+
+  cells
+}
+
+// Describes what would be undone if this pattern took the saved one's place. That includes a rod
+// that was taken off, and would come back.
+pub fn differences(saved: Str, drafted: Pattern) -> List<Text> {
+  if saved.is_blank() { return [] }
+  pattern = read_saved(saved) else return ["it's damaged, so its cells can't be compared"]
+  differing_cells(pattern, drafted).map(((stack, tier)) => {
+    theirs = cell_code(pattern.rod_at(stack, tier))
+    yours = cell_code(drafted.rod_at(stack, tier))
+    "stack {stack_name(stack)}, tier {tier}: {theirs} in that pattern, {yours} in yours"
+  })
+}
+
+fn is_warning(line: Str) -> Bool {
+  line.words().first() is some(mark) and (mark == difference_mark or mark == hold_mark)
+}
+
+// Lists the differences below the draft, in place of any earlier ones. The last line is neither a
+// row nor a comment, so the grid can't be approved until the planner has deleted it.
+pub fn with_warning(draft: Str, saved: Str) -> Text {
+  var lines = draft.lines().filter(line => not is_warning(line)).map(line => "{line}\n")
+  drafted = grid.parse(lines.join("")).pattern catch _ { Pattern.empty() }
+  found = differences(saved, drafted)
+  if not found.is_empty() {
+    lines.push("{difference_mark} The saved pattern may have changed since this draft was begun:\n")
+    for difference in found { lines.push("{difference_mark} {difference}\n") }
+    lines.push("{hold_mark} Copy what should stay, and then delete this line to replace it.\n")
+  }
+
+  lines.join("")
+}

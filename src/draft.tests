@@ -1,0 +1,44 @@
+import ./samples { pattern_of }
+
+const saved: Str = "tier 2 1\n2 L70 .\n1 . R45\n"
+
+test "a draft's name says which pattern it was begun from" {
+  expect was_begun_from("draft.{stamp_of(saved)}", saved)
+  expect not was_begun_from("draft.{stamp_of(saved)}", saved.replace("L70", "R70"))
+  expect not was_begun_from("draft", saved)
+}
+
+test "rods that were added, changed or taken off all differ, wherever their columns are" {
+  expect differences(saved, pattern_of("tier 1 2\n1 . L30\n2 . R55")) == [
+    "stack 02, tier 2: L70 in that pattern, R55 in yours",
+    "stack 01, tier 1: R45 in that pattern, . in yours",
+    "stack 02, tier 1: . in that pattern, L30 in yours",
+  ]
+
+  expect differences("tier 0 99\n99 L1 L2\n1 L3 L4", pattern_of("tier")).size == 4
+}
+
+test "there's no warning if nothing would be undone" {
+  draft = "tier 1 2 7\n1 r45 . .\n2 . L70 .\n"
+  expect with_warning(draft, each(saved, "")) == draft
+}
+
+test "a warning goes below the draft, in place of an earlier one" {
+  draft = "# mine\ntier 2 1\n2 R55 .\n1 . R45"
+  warned = with_warning(draft, saved)
+  expect warned == """
+    {draft}
+    #? The saved pattern may have changed since this draft was begun:
+    #? stack 02, tier 2: L70 in that pattern, R55 in yours
+    ?? Copy what should stay, and then delete this line to replace it.
+
+    """
+
+  expect with_warning(warned, saved) == warned
+  expect with_warning(warned, draft) == "{draft}\n"
+}
+
+test "damage on either side doesn't hide the saved rods" {
+  expect with_warning(saved, "tier 2 1\n2 L7O .\n").contains("#? it's damaged")
+  expect with_warning(each("tier 2 1\n2 L70\n", "2 L70 .\n"), saved).contains("L70 in that pattern")
+}
