@@ -28,6 +28,7 @@ Reach is csv.Csv
 
 // The loads are in the order that the grid shows their stacks, and each stack has one height.
 pub type Bay { pub readonly loads: List<Load>, pub readonly reaches: List<Reach> }
+  claim @loads.size > 0
   claim every j in 0..@loads.size {
     every i in 0..j { @loads[i].stack != @loads[j].stack }
   }
@@ -35,6 +36,11 @@ pub type Bay { pub readonly loads: List<Load>, pub readonly reaches: List<Reach>
 pub data BadTable { file: Text, problem: Text }
 
 pub fn Bay.new(loads: [Load], reaches: [Reach]) -> Bay {
+  claim succeeds
+    == (loads.size > 0 and every j in 0..loads.size {
+      every i in 0..j { loads[i].stack != loads[j].stack }
+    })
+
   claim if succeeds { result.loads == loads and result.reaches == reaches }
 
   if loads.is_empty() {
@@ -74,5 +80,8 @@ pub fn Bay.reach_for(self, stack: Stack, tier: Tier, angle: Angle) -> read Reach
 
 // The height of the highest stack.
 pub fn Bay.top_tier(self) -> Height {
+  claim every load in @loads { load.height <= result }
+  claim any load in @loads { load.height == result }
+
   @loads.map(load => load.height).max() else panic("a bay has a stack")
 }

@@ -36,16 +36,34 @@ fn describe(bay: Bay, fault: Fault) -> Text {
   "stack {stack_name(lashing.stack)}, tier {lashing.tier}, {rod_code(lashing.rod)}: {reason}"
 }
 
+// The grid has a column for each of the bay's stacks, and a row for each loaded tier.
+pub spec fn covers(pattern: Pattern, bay: Bay) -> Bool {
+  every load in bay.loads {
+    pattern.stacks.has(load.stack) and every tier in 1..=load.height {
+      any row in pattern.rows { row.tier == tier }
+    }
+  }
+}
+
 // A row or a column that was deleted by accident mustn't pass for one that has no rods.
 fn describe_gaps(bay: Bay, pattern: Pattern) -> List<Text> {
+  claim result.is_empty() == covers(pattern, bay)
+
   var gaps = List<Text>()
-  for load in bay.loads {
+  for at, load in bay.loads {
+    invariant gaps.is_empty() == every done in bay.loads[..at] { pattern.stacks.has(done.stack) }
+
     if not pattern.stacks.has(load.stack) {
       gaps.push("stack {stack_name(load.stack)} needs a column")
     }
   }
 
   for tier in 1..=bay.top_tier() {
+    invariant gaps.is_empty()
+      == ((every load in bay.loads { pattern.stacks.has(load.stack) }) and every lower in 1..tier {
+        any row in pattern.rows { row.tier == lower }
+      })
+
     if not pattern.has_tier(tier) { gaps.push("tier {tier} needs a row") }
   }
 
@@ -75,7 +93,7 @@ fn is_error(line: Str) -> Bool { line.trim_start().starts_with(error_mark) }
 
 // Fails with the grid as the planner typed it, but with its errors in place of any earlier ones.
 pub fn review(bay: Bay, edited: Str) -> Approved fails Marked {
-  claim if succeeds { result.bay == bay }
+  claim if succeeds { result.bay == bay and covers(result.pattern, bay) }
 
   text = "{edited.lines().filter(line => not is_error(line)).join("\n")}\n"
   lines = text.lines()

@@ -50,6 +50,18 @@ test "a deleted row or column is refused" {
   expect errors_in("#! only an error") == ["there's no grid"]
 }
 
+test "no row can be deleted, from the top one to the bottom one" {
+  tier = each(1..=3)
+  text = "tier 2 1\n3 . .\n2 . .\n1 . .\n".replace("{tier} . .\n", each("", "#{tier} L30 .\n"))
+  expect errors_in(text) == ["tier {tier} needs a row"]
+}
+
+test "the highest stack sets the rows, wherever it stands, and an empty one still needs a column" {
+  bay = Bay.parse("stack,height\n4,0\n1,1\n2,2", bridge_csv)
+  expect marked_in(bay, "tier 1 2\n1 . .").errors
+    == ["stack 04 needs a column", "tier 2 needs a row"]
+}
+
 test "a rod on an empty or unknown stack says which it is" {
   expect marked_in(Bay.parse("stack,height\n2,0", bridge_csv), "tier 2 7\n1 L30 L30").errors == [
     "stack 02, tier 1, L30: the stack is empty",
