@@ -3,6 +3,8 @@
 //     tier   02   01
 //        2  L55    .
 //        1  L30  R30
+part proofs/grid_lines
+
 import ./pattern { Angle, Direction, Pattern, Rod, Row, Stack, Tier }
 import ./proofs/words { add_line, is_plain, is_whole_lines, is_word, padded_word, words_join }
 
@@ -29,7 +31,7 @@ pub data Reading {
 spec fn spells_cell(word: [u8], cell: Rod?) -> Bool {
   rod = cell else return word == "."
   word.size > 0
-    and word[0] == (if rod.direction is :left { 'L' } else { 'R' })
+    and (if rod.direction is :left { word[0] is 'L' | 'l' } else { word[0] is 'R' | 'r' })
     and word[1..].parse_digits(10) == some(rod.angle)
 }
 
@@ -51,6 +53,18 @@ spec fn spells(lines: [[u8]], stacks: [Stack], rows: [Row]) -> Bool {
     and every at, row in rows { spells_row(lines[at + 1].word_list(), row) }
 }
 
+// It's neither blank nor a comment.
+spec fn is_grid_line(line: [u8]) -> Bool {
+  line.word_list().size > 0 and not line.word_list()[0].starts_with("#")
+}
+
+spec fn grid_lines(lines: [[u8]]) -> [[u8]] { lines.filter(is_grid_line) }
+
+// Apart from its blank lines and comments, the text spells this pattern and has nothing else.
+pub spec fn is_grid_of(text: Str, pattern: Pattern) -> Bool {
+  spells(grid_lines(text.lines()), pattern.stacks, pattern.rows)
+}
+
 pub fn stack_name(stack: Stack) -> Text {
   claim is_word(result) and result.bytes.parse_digits(10) == some(stack)
 
@@ -59,6 +73,7 @@ pub fn stack_name(stack: Stack) -> Text {
 
 pub fn rod_code(rod: Rod) -> Text {
   claim is_word(result) and spells_cell(result, rod)
+  claim result[0] is 'L' | 'R'
 
   match rod.direction {
     :left => "L{rod.angle}"
@@ -143,6 +158,8 @@ fn parse_rod(code: Str) -> Rod? {
     if spells_cell(code, cell) { result == cell }
   }
 
+  claim if result is not none { spells_cell(code, result) }
+
   direction = try parse_direction(try code.bytes.first())
   Rod { direction, angle: try Angle.of(try code.bytes[1..].parse_digits(10)) }
 }
@@ -153,8 +170,7 @@ fn parse_tier(word: Str) -> Tier? { Tier.of(try word.parse_digits(10)) }
 
 // Blank lines and comments have no words.
 fn words_of(line: Str) -> List<Str> {
-  spec all = line.bytes.word_list()
-  claim if all.size > 0 and not all[0].starts_with("#") { result == all }
+  claim if is_grid_line(line) { result == line.bytes.word_list() } else { result.is_empty() }
 
   words = line.words().list()
   if words.first() is some(first) and first.starts_with("#") { [] } else { words }
@@ -165,6 +181,10 @@ fn parse_heading(line: Size, words: [Str]) -> Pattern {
     if spells_heading(words, printed.stacks) {
       succeeds and result.stacks == printed.stacks and result.rows.is_empty()
     }
+  }
+
+  claim if succeeds {
+    spells_heading(words, result.stacks) and result.rows.is_empty()
   }
 
   if words.first() != heading {
@@ -199,6 +219,14 @@ fn Reading.read_row(edit self, line: Size, label: Str, codes: [Str]) {
     }
   }
 
+  // Whatever isn't added to the pattern is a mistake.
+  claim if @mistakes.is_empty() {
+    (old @mistakes).is_empty()
+      and @pattern.rows.size == (old @pattern).rows.size + 1
+      and @pattern.rows[..@pattern.rows.size - 1] == (old @pattern).rows
+      and spells_row([label] + codes, @pattern.rows[@pattern.rows.size - 1])
+  }
+
   claim @pattern.stacks == (old @pattern).stacks
 
   if label == hold_mark {
@@ -218,6 +246,11 @@ fn Reading.read_row(edit self, line: Size, label: Str, codes: [Str]) {
 
   @tier_lines[tier] = line
   for column, code in codes {
+    invariant if @mistakes.is_empty() {
+      (old @mistakes).is_empty()
+        and every done in codes[..column] { spells_cell(done, parse_rod(done)) }
+    }
+
     if code == no_rod or parse_rod(code) is not none { continue }
     stack = stack_name(@pattern.stacks[column])
     @note(line, "stack {stack}: \"{code}\" should be a dot or one rod, from L0 to L90 or R0 to R90")
@@ -227,29 +260,50 @@ fn Reading.read_row(edit self, line: Size, label: Str, codes: [Str]) {
 // Reads on past a mistake in a row, so that the planner sees them all at once. It fails only if
 // there's no heading to say which stack a cell is in.
 pub fn parse(text: Str) -> Reading {
-  claim every printed: Pattern {
-    if spells(text.lines(), printed.stacks, printed.rows) {
-      succeeds and result.pattern == printed and result.mistakes.is_empty()
+  // A grid is read as the pattern that it spells, and any other text has a mistake.
+  claim every typed: Pattern {
+    if is_grid_of(text, typed) {
+      succeeds and result.pattern == typed and result.mistakes.is_empty()
     }
   }
 
+  claim if succeeds and result.mistakes.is_empty() { is_grid_of(text, result.pattern) }
+
+  spec all = text.lines()
   lines = text.lines().map(words_of)
   heading_line = lines.find_where(words => not words.is_empty())
     else fail Mistake { line: 0, message: "there's no grid" }
 
+  proof filter_none(all[..heading_line], is_grid_line)
+  proof one_more_line(all, heading_line)
   var reading = Reading { pattern: parse_heading(heading_line, lines[heading_line]), heading_line }
   for line in heading_line + 1..lines.size {
-    invariant every printed: Pattern {
-      if spells(text.lines(), printed.stacks, printed.rows) {
-        heading_line == 0
-          and reading.mistakes.is_empty()
-          and reading.pattern.stacks == printed.stacks
-          and reading.pattern.rows == printed.rows[..line - 1]
+    invariant if reading.mistakes.is_empty() {
+      spells(grid_lines(all[..line]), reading.pattern.stacks, reading.pattern.rows)
+    }
+
+    invariant every typed: Pattern {
+      if is_grid_of(text, typed) {
+        reading.mistakes.is_empty()
+          and reading.pattern.stacks == typed.stacks
+          and reading.pattern.rows.is_prefix_of(typed.rows)
       }
     }
 
+    proof one_more_line(all, line)
     words = lines[line]
-    if words.first() is some(label) { reading.read_row(line, label, words[1..]) }
+    label = words.first() else continue
+    spec next = reading.pattern.rows.size
+    prove [label] + words[1..] == all[line].bytes.word_list()
+    prove every typed: Pattern {
+      if is_grid_of(text, typed) {
+        next < typed.rows.size
+          and spells_row([label] + words[1..], typed.rows[next])
+          and not reading.pattern.has_tier(typed.rows[next].tier)
+      }
+    }
+
+    reading.read_row(line, label, words[1..])
   }
 
   reading
@@ -258,4 +312,23 @@ pub fn parse(text: Str) -> Reading {
 pub proof fn printed_grid_reads_back(pattern: Pattern) {
   claim parse(print(pattern)).pattern == pattern
   claim parse(print(pattern)).mistakes.is_empty()
+
+  bare_grid(print(pattern), pattern)
+}
+
+// The harm to avoid, from the planner's side: a rod that they typed is left out, or lands on
+// another container. Each word in a row is the code of the cell under its stack's number.
+pub proof fn no_typed_rod_is_lost(text: Str, pattern: Pattern, line: Size, column: Size) {
+  require is_grid_of(text, pattern), 0 < line < grid_lines(text.lines()).size
+
+  spec stacks = grid_lines(text.lines())[0].word_list()
+  spec words = grid_lines(text.lines())[line].word_list()
+  claim if 0 < column < words.size {
+    column < stacks.size
+      and stacks[column].parse_digits(10) is some(stack)
+      and words[0].parse_digits(10) is some(tier)
+      and 0 <= stack <= 99
+      and 1 <= tier <= 99
+      and spells_cell(words[column], pattern.rod_at(stack, tier))
+  }
 }
