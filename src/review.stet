@@ -1,8 +1,8 @@
 // Checks a grid that the planner has edited, and marks what's wrong with it.
 import printf
-import ./approval { Approved, Fault, approve }
+import ./approval { Approved, Fault, approve, can_be_rigged }
 import ./bay { Bay }
-import ./grid { Mistake, rod_code, stack_name }
+import ./grid { Mistake, is_grid_of, rod_code, stack_name }
 import ./pattern { Lashing, Pattern }
 
 // An error is a comment, so the planner doesn't have to delete it.
@@ -71,16 +71,17 @@ fn describe_gaps(bay: Bay, pattern: Pattern) -> List<Text> {
 }
 
 fn mark(lines: [Str], mistakes: [Mistake]) -> Marked {
-  var errors_by_line = List.filled(lines.size, List<Text>())
+  // An empty text has no lines, but has the error that there's no grid.
+  var errors_by_line = List.filled(max(lines.size, 1), List<Text>())
   for mistake in mistakes {
     // A message quotes the grid and the tables, and a line break in it would end the comment.
     errors_by_line[mistake.line].push(printf.replace_control_chars(mistake.message))
   }
 
   var marked = Marked { text: "", errors: [] }
-  for at, line in lines {
-    marked.text.add("{line}\n")
-    for error in errors_by_line[at] {
+  for at, errors in errors_by_line {
+    if lines.get(at) is some(line) and not is_error(line) { marked.text.add("{line}\n") }
+    for error in errors {
       marked.text.add("{error_mark} {error}\n")
       marked.errors.push(error)
     }
@@ -91,13 +92,21 @@ fn mark(lines: [Str], mistakes: [Mistake]) -> Marked {
 
 fn is_error(line: Str) -> Bool { line.trim_start().starts_with(error_mark) }
 
+// The text is a grid of this pattern, which has a cell for every container, and can be rigged.
+pub spec fn is_sound(bay: Bay, text: Str, pattern: Pattern) -> Bool {
+  is_grid_of(text, pattern) and covers(pattern, bay) and can_be_rigged(bay, pattern)
+}
+
 // Fails with the grid as the planner typed it, but with its errors in place of any earlier ones.
 pub fn review(bay: Bay, edited: Str) -> Approved fails Marked {
-  claim if succeeds { result.bay == bay and covers(result.pattern, bay) }
+  // A grid is accepted exactly when it's sound, and as the pattern that was typed.
+  claim if succeeds { result.bay == bay and is_sound(bay, edited, result.pattern) }
+  claim every typed: Pattern {
+    if is_sound(bay, edited, typed) { succeeds and result.pattern == typed }
+  }
 
-  text = "{edited.lines().filter(line => not is_error(line)).join("\n")}\n"
-  lines = text.lines()
-  reading = grid.parse(text) catch mistake { fail mark(lines, [mistake]) }
+  lines = edited.lines()
+  reading = grid.parse(edited) catch mistake { fail mark(lines, [mistake]) }
   var mistakes = reading.mistakes
 
   // A row that couldn't be read has its own error, and isn't missing too.

@@ -47,7 +47,7 @@ test "a bad cell or a second rod is enough to refuse a grid whose other rods rea
 
 test "a deleted row or column is refused" {
   expect errors_in("tier 2\n3 .\n1 L30") == ["stack 01 needs a column", "tier 2 needs a row"]
-  expect errors_in("#! only an error") == ["there's no grid"]
+  expect errors_in(each("#! only an error", "")) == ["there's no grid"]
 }
 
 test "no row can be deleted, from the top one to the bottom one" {
