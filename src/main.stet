@@ -10,7 +10,8 @@ import ./approval { Approved }
 import ./bay { BadTable }
 import ./draft { differences, stamp_of, was_begun_from, with_warning }
 import ./gang
-import ./review { review }
+import ./pattern { Pattern }
+import ./review { is_sound, review }
 import ./store
 import ./worksheet { worksheet }
 
@@ -19,7 +20,41 @@ claim before store.save(folder, _, approved) {
   last store.read_bay(folder) returned bay and approved.bay == bay
 }
 
+// That reading was made after the editor last closed.
+claim before store.save(_, _, _) {
+  after user.any_editor(_, _, _) returned _ { store.read_bay returned _ }
+}
+
+// It's the pattern in the text that the planner last closed, and that text has nothing else.
+claim before store.save(_, _, approved) {
+  last user.any_editor returned :saved(closed) and is_sound(approved.bay, closed, approved.pattern)
+}
+
+// It replaces only the pattern that was there before the editor first opened.
+claim before store.save(folder, seen, _) {
+  store.read_pattern.calls.size == 1
+    and last store.read_pattern(folder) returned shown
+    and seen.bytes == shown.bytes
+}
+
+claim before user.any_editor(_, _, _) { store.read_pattern returned _ }
+
+// A sound grid is never reopened.
+claim before user.any_editor(_, _, _) { not was_sound() }
+
+// The count that's printed is that of the pattern that was saved.
+claim before io.write_stdout(printed) {
+  any store.save(_, _, approved) returned _ { printed == gang.report(approved).bytes }
+}
+
 claim never uses files except [files.read, store.save, save_draft, stamp_draft, user.any_editor]
+
+// The text that the planner last closed is sound, by the latest reading of the tables.
+spec fn was_sound() -> Bool {
+  last user.any_editor returned :saved(closed)
+    and last store.read_bay returned bay
+    and any typed: Pattern { is_sound(bay, closed, typed) }
+}
 
 // Edits a deck bay's lashing pattern in your editor, and checks each rod against the bridge.
 data Options {
@@ -58,6 +93,17 @@ fn open_editor(text: Str, edit edits: Edits) -> Text {
 }
 
 fn edit_until_approved(folder: Path, take opening: Text, edit edits: Edits) -> Approved {
+  // A sound grid is accepted. A blank text cancels before it's looked at.
+  claim if was_sound() { succeeds or fails Stop.canceled }
+  claim if fails Stop.canceled {
+    last user.any_editor returned :saved(closed) and closed.is_blank()
+  }
+
+  // However editing ends, the text that the planner last closed is at hand, to keep as a draft.
+  claim if last user.any_editor returned :saved(closed) and not closed.is_blank() {
+    edits == :in_memory(closed)
+  }
+
   var shown = opening
   loop {
     edited = open_editor(shown, edit edits)
@@ -90,6 +136,13 @@ fn tell_undone(undone: [Text]) {
 }
 
 fn edit_and_save(options: Options, edit draft: Draft) -> Approved {
+  // What's approved goes on to be saved, and a save that fails is never passed over.
+  claim after edit_until_approved(_, _, _) returned approved {
+    store.save(approved: approved) called
+  }
+
+  claim if succeeds { store.save returned _ }
+
   folder = options.bay.path()
   bay = store.read_bay(folder)
   seen = store.read_pattern(folder)
@@ -167,6 +220,8 @@ fn report_stop(stop: Stop) -> u8 {
 }
 
 fn main() -> u8 {
+  claim after edit_and_save(_, _) failed { keep called }
+
   options = cli.read<Options>("lash") catch e { return cli.report(e) }
   var draft = Draft {}
   approved = edit_and_save(options, edit draft) catch e {
