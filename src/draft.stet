@@ -16,10 +16,26 @@ pub fn was_begun_from(draft_name: Str, saved: [u8]) -> Bool {
   draft_name.ends_with(".{stamp_of(saved)}")
 }
 
+spec fn differs(saved: Pattern, drafted: Pattern, stack: Stack, tier: Tier) -> Bool {
+  opaque
+  saved.rod_at(stack, tier) != drafted.rod_at(stack, tier)
+}
+
 fn differing_cells(saved: Pattern, drafted: Pattern) -> List<(Stack, Tier)> {
+  claim every cell: (Stack, Tier) { result.has(cell) == differs(saved, drafted, cell.0, cell.1) }
+
   var cells = List<(Stack, Tier)>()
-  for tier in reverse 1..=99 {
-    for stack in 0..=99 {
+  for tier in reverse 1..100 {
+    invariant every cell: (Stack, Tier) {
+      cells.has(cell) == (cell.1 >= tier and differs(saved, drafted, cell.0, cell.1))
+    }
+
+    for stack in 0..100 {
+      invariant every cell: (Stack, Tier) {
+        is_done = cell.1 > tier or (cell.1 == tier and cell.0 < stack)
+        cells.has(cell) == (is_done and differs(saved, drafted, cell.0, cell.1))
+      }
+
       if saved.rod_at(stack, tier) != drafted.rod_at(stack, tier) { cells.push((stack, tier)) }
     }
   }

@@ -65,6 +65,14 @@ pub fn Pattern.add_row(edit self, take row: Row) {
 
 // Returns none if the cell is empty, or the pattern has no such cell.
 pub fn Pattern.rod_at(self, stack: Stack, tier: Tier) -> Rod? {
+  claim every row in @rows {
+    every column, cell in row.cells {
+      if row.tier == tier and @stacks[column] == stack { result == cell }
+    }
+  }
+
+  claim if result is not none { @stacks.has(stack) and @has_tier(tier) }
+
   row = try @rows.first_where(row => row.tier == tier)
   row.cells[try @stacks.find(stack)]
 }
