@@ -183,6 +183,9 @@ fn stamp_draft(file: Path, stamp: Str) -> Path {
   name = shown.cut_last('/').1 else shown
   stamped: Path = "{folder}/{name}.{stamp}"
   io.rename("{folder}/{name}", stamped, durable: false) catch _ { return file }
+
+  // The sync is apart from the rename, since the draft has its new name even if this fails.
+  io.sync_parent(stamped) catch _ {}
   stamped
 }
 

@@ -292,3 +292,87 @@ test "of two planners at once, neither loses their work" with scenarios {
       or (pattern == other_grid and loser_has == new_grid)
   })
 }
+
+// Without the lock, the paused planner could put a stale pattern over the others' backup.
+test "of three planners at once, the backup is the pattern before the last" with scenarios {
+  grids: List<Text> = ["R55", "L70", "L50"].map(rod => new_grid.replace("R55", rod))
+  with_bay(grids.map(grid => Turn { typed: grid }), () => {
+    operation = each(1..=100)
+    (first, paused) = sim.pause_at_file_operation(
+      operation,
+      10s,
+      () => run_command("bay"),
+      _ => { [run_command("bay"), run_command("bay")] },
+    )
+
+    if operation == 100 { expect paused is none }  // So no operation was left out.
+    others = paused else return
+    var kept = List<Text?>()
+    for run in [first, others[0], others[1]] {
+      if run.exit_code != 0 { kept.push(read_file(draft_named_in(run.stderr))) }
+    }
+
+    // Each refused grid is in a draft, and the files hold two of those that were saved.
+    saved = grids.filter(grid => not kept.has(grid))
+    expect saved.size == 3 - kept.size >= 2
+    files = [read_file("bay/pattern.txt"), read_file("bay/pattern.txt.bak")]
+    expect saved.count(grid => files.has(grid)) == 2
+  })
+}
+
+test "whenever the disk starts to fail, the edits are saved, kept or printed" with scenarios {
+  with_bay([Turn { typed: bad_grid }, Turn { takes: 1m }], () => {
+    planner = start_command("bay")
+    _ = tasks.sleep(10s)
+
+    // With another container, the grid is sound, and so the disk can also fail during the save.
+    is_sound = each(false, true)
+    if is_sound { write_file("bay/stacks.csv", "stack,height\n02,3\n01,2\n") }
+    good_syncs = each(0..=12)
+    scenarios.set_disk_fault(:error_after(good_syncs), optional: true, checks_next_run: false)
+    exit_code = planner.wait_for_exit(2m)
+    scenarios.set_disk_fault(:ok)
+
+    // So no sync was left out.
+    if good_syncs == 12 {
+      expect exit_code == if is_sound { 0 } else { 1 }
+    }
+
+    pattern = read_file("bay/pattern.txt")
+    expect pattern == old_grid
+      or (is_sound and pattern == bad_grid and read_file("bay/pattern.txt.bak") == old_grid)
+
+    if exit_code == 0 {
+      expect pattern == bad_grid
+    } else if planner.stderr().contains("add --resume") {
+      expect read_file(draft_named_in(planner.stderr())) == Planner.grids_seen()[1]
+    } else {
+      expect planner.stderr().contains("so here they are:\n{Planner.grids_seen()[1]}")
+    }
+  })
+}
+
+test "a draft is still there after a power cut" with scenarios {
+  with_bay([Turn { typed: bad_grid }, Turn {}], () => {
+    draft = draft_named_in(run_command("bay").stderr)
+    scenarios.main_host().edit_disk((edit disk) => disk.restart(each(0..10)))
+    expect read_file(draft) == Planner.grids_seen()[1]
+  })
+}
+
+test "a draft that can't be stamped keeps its name" with scenarios {
+  with_bay([], () => {
+    write_file("/tmp/other.stamp/in-the-way", "")
+    name = scenarios.main_host().run_function(() => stamp_draft("/tmp/other", "stamp").display())
+    expect name == "/tmp/other"
+  })
+}
+
+test "a bay's first pattern is saved with no backup" with scenarios {
+  with_bay([Turn { typed: new_grid }], () => {
+    scenarios.remove_file("bay/pattern.txt")
+    expect run_command("bay").stderr == "lash: saved bay/pattern.txt\n"
+    expect read_file("bay/pattern.txt") == new_grid
+    expect read_file("bay/pattern.txt.bak") is none
+  })
+}

@@ -50,6 +50,11 @@ test "a deleted row or column is refused" {
   expect errors_in(each("#! only an error", "")) == ["there's no grid"]
 }
 
+test "what's missing goes under the heading, in place of an old error that was indented" {
+  expect marked_in(sample_bay(), "# note\n\ntier 2 1\n  #! old\n3 . .\n1 . .").text
+    == "# note\n\ntier 2 1\n#! tier 2 needs a row\n3 . .\n1 . .\n"
+}
+
 test "no row can be deleted, from the top one to the bottom one" {
   tier = each(1..=3)
   text = "tier 2 1\n3 . .\n2 . .\n1 . .\n".replace("{tier} . .\n", each("", "#{tier} L30 .\n"))

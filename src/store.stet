@@ -40,6 +40,7 @@ pub fn save(folder: Path, seen: Snapshot, approved: Approved) -> Saved {
     to == backup_path(folder) and seen.bytes is some(old_text) and contents == old_text
   }
 
+  claim before io.save(_, _, _) { io.lock returned _ }
   claim never uses files except [files.read, io.lock, io.save, Snapshot.replace_if_unchanged]
 
   // Without the lock and this early check, a planner whose save is refused could still overwrite

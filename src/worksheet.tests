@@ -36,6 +36,7 @@ test "a saved pattern follows the stow, but keeps the rods that are now outside 
 test "a damaged pattern is shown as it is" {
   damaged = each("tier 2 1\n1 L30 L3O\n", "1 L30 L30\n")
   expect below_instructions(sample_bay(), damaged) == damaged
+  expect below_instructions(sample_bay(), "\u{feff}{damaged}") == damaged
 }
 
 test "the worksheet reads back with exactly the saved rods" (
