@@ -295,6 +295,7 @@ test "of two planners at once, neither loses their work" with scenarios {
 
 // Without the lock, the paused planner could put a stale pattern over the others' backup.
 test "of three planners at once, the backup is the pattern before the last" with scenarios {
+  run_as_written()  // The test of two planners already tries damaged inputs.
   grids: List<Text> = ["R55", "L70", "L50"].map(rod => new_grid.replace("R55", rod))
   with_bay(grids.map(grid => Turn { typed: grid }), () => {
     operation = each(1..=100)

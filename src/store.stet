@@ -40,6 +40,12 @@ pub fn save(folder: Path, seen: Snapshot, approved: Approved) -> Saved {
     to == backup_path(folder) and seen.bytes is some(old_text) and contents == old_text
   }
 
+  // It doesn't succeed without writing, unless the file already has this pattern.
+  claim if succeeds {
+    Snapshot.replace_if_unchanged returned _
+      or (seen.bytes is some(old_text) and old_text == grid.print(approved.pattern).bytes)
+  }
+
   claim before io.save(_, _, _) { io.lock returned _ }
   claim never uses files except [files.read, io.lock, io.save, Snapshot.replace_if_unchanged]
 
