@@ -26,10 +26,6 @@ fn differing_cells(saved: Pattern, drafted: Pattern) -> List<(Stack, Tier)> {
 
   var cells = List<(Stack, Tier)>()
   for tier in reverse 1..100 {
-    invariant every cell: (Stack, Tier) {
-      cells.has(cell) == (cell.1 >= tier and differs(saved, drafted, cell.0, cell.1))
-    }
-
     for stack in 0..100 {
       invariant every cell: (Stack, Tier) {
         is_done = cell.1 > tier or (cell.1 == tier and cell.0 < stack)

@@ -100,11 +100,12 @@ pub fn print_line(label: Str, words: [Text]) -> Text {
   for word in words {
     padded = word.pad_start(column_width)
 
-    // Padding adds no word, and the space keeps this word apart from the one before it.
+    // Padding adds no word.
     prove if are_words { is_plain(padded) and padded.bytes.word_list() == [word] } by {
-      padded_word(word, column_width)
+      padded_word(word, column_width)  // It only puts spaces in front.
     }
 
+    // The space keeps this word apart from the one before it.
     proof words_join(line, padded)
     line.add(" {padded}")
   }
@@ -130,6 +131,7 @@ pub fn print(pattern: Pattern) -> Text {
   first_line = print_heading(pattern.stacks)
   var text = "{first_line}\n"
   for at, row in pattern.rows {
+    // The text ends with a line break, and doesn't begin with a byte order mark.
     invariant is_whole_lines(text)
       and text.bytes.line_list().size > 0
       and is_plain(text.bytes.line_list()[0])
@@ -246,11 +248,6 @@ fn Reading.read_row(edit self, line: Size, label: Str, codes: [Str]) {
 
   @tier_lines[tier] = line
   for column, code in codes {
-    invariant if @mistakes.is_empty() {
-      (old @mistakes).is_empty()
-        and every done in codes[..column] { spells_cell(done, parse_rod(done)) }
-    }
-
     if code == no_rod or parse_rod(code) is not none { continue }
     stack = stack_name(@pattern.stacks[column])
     @note(line, "stack {stack}: \"{code}\" should be a dot or one rod, from L0 to L90 or R0 to R90")

@@ -45,7 +45,6 @@ fn fit_to_bay(bay: Bay, saved: Pattern) -> Pattern {
   prove every stack: Stack {
     every tier: Tier { fitted.rod_at(stack, tier) == saved.rod_at(stack, tier) }
   } by {
-    prove if saved.rod_at(stack, tier) is some(rod) { lashings.has(Lashing { stack, tier, rod }) }
     prove if tier <= top_tier { fitted.rows[top_tier - tier].tier == tier }
   }
 

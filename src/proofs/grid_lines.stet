@@ -12,9 +12,6 @@ proof fn one_more_line(lines: [[u8]], at: Int) {
   } else {
     grid_lines(lines[..at + 1]) == done
   }
-
-  filter_join(lines[..at], [lines[at]], is_grid_line)
-  filter_join(lines[..at + 1], lines[at + 1..], is_grid_line)
 }
 
 // A grid with no blank lines or comments, such as a printed one, is a grid of what it spells.
@@ -23,6 +20,4 @@ proof fn bare_grid(text: Str, pattern: Pattern) {
   claim is_grid_of(text, pattern)
 
   prove every line in text.lines() { is_grid_line(line) }
-
-  filter_all(text.lines(), is_grid_line)
 }
