@@ -33,6 +33,13 @@ Make tier 3 `L60 R60 L60 .`, and the pattern is saved and counted:
 To cancel, empty the file. Closing it with its errors untouched also stops, but keeps your edits in a
 draft, which `--resume DRAFT` opens. `EDITOR=true out/main /tmp/bay-22` prints the count again.
 
+If someone has saved another pattern since a draft was begun, it opens with the cells that differ
+listed below the grid. It isn't saved until you delete the `??` line:
+
+    #? The saved pattern may have changed since this draft was begun:
+    #? stack 01, tier 2: L45 in that pattern, . in yours
+    ?? Copy what should stay, and then delete this line to replace it.
+
 The exit code is 0 if the pattern is saved or unchanged, 1 if editing ended with nothing saved, 2 for
 trouble with the arguments, a file or finding an editor, and 3 if only printing the count failed.
 
@@ -47,18 +54,31 @@ trouble with the arguments, a file or finding an editor, and 3 if only printing 
 
 ## What's proved
 
-- A pattern is approved exactly when each of its rods has a container, at or below its stack's
-  loaded height, and an eye for its stack, tier and angle.
-- Only a pattern that was approved against the latest reading of its bay's tables is saved.
+These take the bay to be whatever was read from its two tables.
+
+- A grid is accepted exactly when it's sound. That is, all but its blank lines and comments spell a
+  pattern; it has a column for each stack and a row for each loaded tier; and each rod has a
+  container, at or below its stack's loaded height, and an eye for its stack, tier and angle.
+- A sound grid is never reopened, and goes on to the save. That can still fail, but it never succeeds
+  without writing the pattern, unless the file already had it.
+- The pattern that's saved is the one in the text that the planner last closed, with no typed rod
+  left out, moved or added. It was checked against tables that were read after the editor closed.
 - A pattern has at most one rod for each container, so no casting gets two pulling the same way.
 - A printed grid reads back as the same pattern, cell for cell.
-- The old pattern is written to the backup before it's replaced.
-- The count has each rod once, under the length that was looked up for it. That every rod has a
-  length is checked on every call.
+- The old pattern is written to the backup before it's replaced. The old pattern is the one that was
+  read before the editor first opened, and Stet's library is trusted to replace no other.
+- Laying a saved pattern out on a changed stow drops no rod, and moves none.
+- The count is that of the saved pattern. It has each rod once, under the length in the first row of
+  the bridge's table that reaches it, with the lengths from the shortest up, and then the total.
+- Comparing a resumed draft's pattern with the saved one finds exactly the cells that differ.
 
 ## What's only tested
 
-Reading the two tables, and reading a grid that was typed by hand. Laying the saved pattern out on
-the stow. Placing the errors, reopening the grid, and going on to save a sound one. Looking up a
-rod's length, and printing the count. The names of the pattern's file and its backup. Drafts, two
-planners at once, a power cut during a save, and the largest bay, of 100 stacks and 99 tiers.
+- Reading the two tables, and the names of a bay's files.
+- The instructions and the `#top` line around the opening grid, and opening a damaged pattern.
+- The errors' wording and places, and that a reopened grid has all that was typed.
+- How a line of the count is written, and the exit codes.
+- Writing a draft and resuming it. That includes noticing that the saved pattern has changed since,
+  and holding the draft back until its planner confirms.
+- Two or three planners at once, a failing disk, and a power cut during a save or after a draft.
+- The largest bay, of 100 stacks and 99 tiers.
