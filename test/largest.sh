@@ -28,3 +28,9 @@ EDITOR='sh fill L79' "$PROGRAM" bay > out
 printf '  length  rods\n 3000 mm  9900\n   total  9900\n' | diff - out
 EDITOR=true "$PROGRAM" bay | diff - out
 test ! -e bay/pattern.txt.bak
+
+# A draft that differs from the saved pattern in every cell.
+sed 's/L79/R20/g' bay/pattern.txt > draft
+if EDITOR=true "$PROGRAM" bay --resume draft 2> err; then exit 1; fi
+test "$(grep -c 'L79 in that pattern, R20 in yours' "$(sed -n 's/.*add --resume //p' err)")" = 9900
+test ! -e bay/pattern.txt.bak
