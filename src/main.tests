@@ -377,3 +377,17 @@ test "a bay's first pattern is saved with no backup" with scenarios {
     expect read_file("bay/pattern.txt.bak") is none
   })
 }
+
+test "a pattern that was cut short isn't counted or saved as if it were whole" with scenarios {
+  with_bay([Turn {}, Turn {}], () => {
+    cut = each(new_grid.replace("   1  L30  R45\n", ""), "")
+    write_file("bay/pattern.txt", cut)
+    write_file("bay/pattern.txt.bak", old_grid)
+
+    run = run_command("bay")
+    expect run.exit_code == 1 and run.stdout == ""
+    expect Planner.grids_seen()[0].contains("cut short")
+    expect read_file("bay/pattern.txt") == cut
+    expect read_file("bay/pattern.txt.bak") == old_grid
+  })
+}
