@@ -1,6 +1,9 @@
 import system { FakeDisk }
 import ./approval { approve }
+import ./pattern { Pattern, Rod, Row, Tier }
+import ./review { review }
 import ./samples { pattern_of, sample_bay }
+import ./worksheet { worksheet }
 
 const older: Str = "tier   02\n   1  L30\n"
 const current: Str = "tier   02\n   1  L35\n"
@@ -68,4 +71,33 @@ test "someone else's save is kept, and so is their backup" {
   expect save_now(newer) == :replaced
   expect save("bay", seen, approved("tier 1")) fails io.Error { reason: :changed, .. }
   expect holds(newer, backup: current)
+}
+
+type Place = Int where 0 <= it <= 2
+
+// The harm to avoid: the gang is counted other rods than were saved, and nobody is told.
+test "no part of a saved file passes for another pattern" (
+  rods: [Rod?; 6],
+  swaps: List<(Place, Place)>,
+) {
+  eyes = ["1,1", "1,2", "1,3", "2,1", "2,2", "2,3"].map(place => "\nA,{place},0,90,2400").join("")
+  bay = Bay.parse("stack,height\n2,3\n1,3", "eye,stack,tier,min_angle,max_angle,length_mm{eyes}")
+
+  // A planner may type the rows in any order.
+  var tiers: List<Tier> = [3, 2, 1], typed = Pattern([2, 1])
+  for (first, second) in swaps { tiers.swap(first, second) }
+  for tier in tiers {
+    typed.add_row(Row { tier, cells: copy rods[2 * tier - 2..2 * tier] })
+  }
+
+  _ = save("bay", read_pattern("bay"), approve(bay, typed))
+  whole = io.read_text("bay/pattern.txt")
+  for size in 0..=whole.size {
+    reopened = review(bay, worksheet(bay, whole[..size])) catch _ {
+      expect size < whole.size
+      continue
+    }
+
+    expect Set.of(reopened.pattern.lashings()) == Set.of(typed.lashings())
+  }
 }
