@@ -32,7 +32,10 @@
 - A rod above the load gets that error alone, whatever its angle. An unlisted stack counts as empty.
 - A saved rod that the stow has since left without a container is still shown, for the planner to
   take off.
-- A damaged pattern.txt is opened as it is, to be mended.
+- A pattern is saved with its columns in the order of stacks.csv and its tiers from the top down,
+  however it was typed.
+- A damaged pattern.txt is opened as it is, to be mended, and isn't replaced until the planner
+  deletes a `??` line. One that's empty, or lacks tier 1 or its last line break, counts as damaged.
 - Only one backup is kept. Saving an unchanged pattern writes nothing, so the backup stays.
 - A save is refused if someone else changed the pattern while the editor was open.
 - Edits that weren't saved are kept in the temporary folder, unless the planner canceled. If they

@@ -75,7 +75,8 @@ These take the bay to be whatever was read from its two tables.
 ## What's only tested
 
 - Reading the two tables, and the names of a bay's files.
-- Putting the text that the editor first opens together, and opening a damaged pattern.
+- Putting the text that the editor first opens together, and noticing a pattern that's damaged or
+  cut short.
 - The errors' wording and places, and that a reopened grid has all that was typed.
 - How a line of the count is written, and the exit codes.
 - Writing a draft and resuming it. That includes noticing that the saved pattern has changed since,

@@ -41,9 +41,9 @@ fn differing_cells(saved: Pattern, drafted: Pattern) -> List<(Stack, Tier)> {
 
 // Describes what would be undone if this pattern took the saved one's place. That includes a rod
 // that was taken off, and would come back.
-pub fn differences(saved: Str, drafted: Pattern) -> List<Text> {
-  if saved.is_blank() { return [] }
-  pattern = read_saved(saved) else return ["it's damaged, so its cells can't be compared"]
+pub fn differences(saved: Str?, drafted: Pattern) -> List<Text> {
+  text = saved else return []
+  pattern = read_saved(text) else return ["it's damaged, so its cells can't be compared"]
   differing_cells(pattern, drafted).map(((stack, tier)) => {
     theirs = cell_code(pattern.rod_at(stack, tier))
     yours = cell_code(drafted.rod_at(stack, tier))
@@ -57,7 +57,7 @@ fn is_warning(line: Str) -> Bool {
 
 // Lists the differences below the draft, in place of any earlier ones. The last line is neither a
 // row nor a comment, so the grid can't be approved until the planner has deleted it.
-pub fn with_warning(draft: Str, saved: Str) -> Text {
+pub fn with_warning(draft: Str, saved: Str?) -> Text {
   var lines = draft.lines().filter(line => not is_warning(line)).map(line => "{line}\n")
   drafted = grid.parse(lines.join("")).pattern catch _ { Pattern.empty() }
   found = differences(saved, drafted)

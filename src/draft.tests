@@ -15,12 +15,12 @@ test "rods that were added, changed or taken off all differ, wherever their colu
     "stack 02, tier 1: . in that pattern, L30 in yours",
   ]
 
-  expect differences("tier 0 99\n99 L1 L2\n1 L3 L4", pattern_of("tier")).size == 4
+  expect differences("tier 0 99\n99 L1 L2\n1 L3 L4\n", pattern_of("tier")).size == 4
 }
 
 test "there's no warning if nothing would be undone" {
   draft = "tier 1 2 7\n1 r45 . .\n2 . L70 .\n"
-  expect with_warning(draft, each(saved, "")) == draft
+  expect with_warning(draft, each(some(saved), none)) == draft
 }
 
 test "a warning goes below the draft, in place of an earlier one" {
@@ -35,10 +35,10 @@ test "a warning goes below the draft, in place of an earlier one" {
     """
 
   expect with_warning(warned, saved) == warned
-  expect with_warning(warned, draft) == "{draft}\n"
+  expect with_warning(warned, "{draft}\n") == "{draft}\n"
 }
 
 test "damage on either side doesn't hide the saved rods" {
-  expect with_warning(saved, "tier 2 1\n2 L7O .\n").contains("#? it's damaged")
+  expect with_warning(saved, each("tier 2 1\n2 L7O .\n", "")).contains("#? it's damaged")
   expect with_warning(each("tier 2 1\n2 L70\n", "2 L70 .\n"), saved).contains("L70 in that pattern")
 }

@@ -12,7 +12,7 @@ const heading: Str = "tier"
 const no_rod: Str = "."
 const column_width = 4
 
-// Begins a line that the planner has to delete, to confirm that a draft may replace newer work.
+// Begins a line that the planner has to delete, to confirm that the saved pattern may be replaced.
 pub const hold_mark: Str = "??"
 
 // Something that the planner has to mend, and the index of the line that it's on.
@@ -232,10 +232,7 @@ fn Reading.read_row(edit self, line: Size, label: Str, codes: [Str]) {
   claim @pattern.stacks == (old @pattern).stacks
 
   if label == hold_mark {
-    return @note(
-      line,
-      "this would replace someone else's pattern, so delete the {hold_mark} line to confirm",
-    )
+    return @note(line, "this could undo saved work, so delete the {hold_mark} line to confirm")
   }
 
   tier = parse_tier(label) else return @note(line, "\"{label}\" isn't a tier's number")

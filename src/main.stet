@@ -147,7 +147,7 @@ fn edit_and_save(options: Options, edit draft: Draft) -> Approved {
   bay = store.read_bay(folder)
   seen = store.read_pattern(folder)
   old_bytes = seen.bytes else []
-  old_text = old_bytes.utf8_lossy()
+  old_text = seen.bytes.map(bytes => bytes.utf8_lossy())
   draft.stamp = stamp_of(old_bytes)
 
   is_stale = options.resume is some(file) and not was_begun_from(file.path().display(), old_bytes)

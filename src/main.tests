@@ -226,7 +226,7 @@ test "a resumed draft can't replace a newer pattern until its planner confirms" 
   with_overtaken_draft([Turn {}, Turn {}, Turn {}, Turn {}], draft => {
     run = run_command("bay --resume {draft}")
     expect run.exit_code == 1
-    expect run.stderr.contains("this would replace someone else's pattern")
+    expect run.stderr.contains("this could undo saved work")
     expect Planner.grids_seen()[2].starts_with(first_draft)
     for shown in Planner.grids_seen()[2..] {
       expect shown.contains("#? stack 01, tier 1: R45 in that pattern, . in yours\n")

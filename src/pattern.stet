@@ -114,6 +114,13 @@ pub fn Pattern.lashings(self) -> List<Lashing> {
   lashings
 }
 
+// Every container has the same rod in both, or has none, however their grids are laid out.
+pub spec fn has_same_rods(first: Pattern, second: Pattern) -> Bool {
+  every stack: Stack {
+    every tier: Tier { first.rod_at(stack, tier) == second.rod_at(stack, tier) }
+  }
+}
+
 // No two rods hold the same container, so no two share a corner casting.
 pub spec fn has_one_rod_per_container(lashings: [Lashing]) -> Bool {
   every j in 0..lashings.size {

@@ -4,6 +4,8 @@ import io
 import ./approval { Approved }
 import ./bay { Bay, bridge_file, stacks_file }
 import ./grid
+import ./pattern { Pattern, has_same_rods }
+import ./worksheet { fit_to_bay }
 
 pub fn pattern_path(folder: Path) -> Path { "{folder}/pattern.txt" }
 
@@ -14,6 +16,12 @@ pub fn read_bay(folder: Path) -> Bay {
 }
 
 pub fn read_pattern(folder: Path) -> Snapshot { file_changes.snapshot(pattern_path(folder)) }
+
+spec fn is_print_of(file: [u8], pattern: Pattern) -> Bool {
+  any laid_out: Pattern {
+    file == grid.print(laid_out).bytes and has_same_rods(laid_out, pattern)
+  }
+}
 
 pub type Saved = first | replaced | unchanged
 
@@ -32,9 +40,7 @@ pub fn save(folder: Path, seen: Snapshot, approved: Approved) -> Saved {
   }
 
   // Nothing else is written but the approved pattern and that backup.
-  claim before Snapshot.replace_if_unchanged(_, _, text, _) {
-    text == grid.print(approved.pattern).bytes
-  }
+  claim before Snapshot.replace_if_unchanged(_, _, text, _) { is_print_of(text, approved.pattern) }
 
   claim before io.save(to, contents, _) {
     to == backup_path(folder) and seen.bytes is some(old_text) and contents == old_text
@@ -43,7 +49,7 @@ pub fn save(folder: Path, seen: Snapshot, approved: Approved) -> Saved {
   // It doesn't succeed without writing, unless the file already has this pattern.
   claim if succeeds {
     Snapshot.replace_if_unchanged returned _
-      or (seen.bytes is some(old_text) and old_text == grid.print(approved.pattern).bytes)
+      or (seen.bytes is some(old_text) and is_print_of(old_text, approved.pattern))
   }
 
   claim before io.save(_, _, _) { io.lock returned _ }
@@ -54,7 +60,8 @@ pub fn save(folder: Path, seen: Snapshot, approved: Approved) -> Saved {
   _lock = io.lock("{folder}/")
   if read_pattern(folder).bytes != seen.bytes { fail io.error(pattern_path(folder), :changed) }
 
-  text = grid.print(approved.pattern)
+  // With tier 1 last, however the rows were typed, a file that's cut short can be told.
+  text = grid.print(fit_to_bay(approved.bay, approved.pattern))
   if seen.bytes is some(old_text) {
     if old_text == text.bytes { return :unchanged }
     io.save(backup_path(folder), old_text)

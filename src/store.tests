@@ -2,7 +2,7 @@ import system { FakeDisk }
 import ./approval { approve }
 import ./pattern { Pattern, Rod, Row, Tier }
 import ./review { review }
-import ./samples { pattern_of, sample_bay }
+import ./samples { bridge_csv, pattern_of }
 import ./worksheet { worksheet }
 
 const older: Str = "tier   02\n   1  L30\n"
@@ -18,7 +18,9 @@ fn disk_with_pattern() -> FakeDisk {
 
 with Fs, Disk, FileInfo, FileControl = disk_with_pattern()
 
-fn approved(text: Str) -> Approved { approve(sample_bay(), pattern_of(text)) }
+fn approved(text: Str) -> Approved {
+  approve(Bay.parse("stack,height\n02,1", bridge_csv), pattern_of(text))
+}
 
 fn save_now(text: Str) -> Saved { save("bay", read_pattern("bay"), approved(text)) }
 

@@ -1,7 +1,7 @@
 // The text that the editor first opens.
 import ./bay { Bay }
-import ./grid
-import ./pattern { Lashing, Pattern, Row, Stack, Tier }
+import ./grid { hold_mark }
+import ./pattern { Lashing, Pattern, Row, Stack, Tier, has_same_rods }
 import ./review { covers }
 
 const instructions: Str = """
@@ -10,14 +10,19 @@ const instructions: Str = """
   # Save and close to have the rods checked. To cancel, delete everything first.
   """
 
+// The last line holds the grid back, since what's left of a pattern can look sound.
+const damage_notice: Text = """
+  # pattern.txt is damaged or cut short, so it's shown as it is, and rods may be missing.
+  # To start from another, cancel, and then copy pattern.txt.bak over it or delete it.
+  {hold_mark} Or else mend this grid, and then delete this line.
+  """
+
 // Gives the pattern a cell for every container. The stow may have changed since it was saved, so
 // the grid also stretches to any rod that's now outside it, for the planner to take off.
-fn fit_to_bay(bay: Bay, saved: Pattern) -> Pattern {
+// Its rows run from the top down to tier 1.
+pub fn fit_to_bay(bay: Bay, saved: Pattern) -> Pattern {
   // No saved rod is dropped or moved, and none is made up.
-  claim every stack: Stack {
-    every tier: Tier { result.rod_at(stack, tier) == saved.rod_at(stack, tier) }
-  }
-
+  claim has_same_rods(result, saved)
   claim covers(result, bay)
 
   var stacks = bay.loads.map(load => load.stack), top_tier = max(bay.top_tier(), 1)
@@ -51,19 +56,26 @@ fn fit_to_bay(bay: Bay, saved: Pattern) -> Pattern {
   fitted
 }
 
-// Returns none if the text is damaged. A blank one has no rods.
+// Returns none if the text is damaged. A saved grid ends with tier 1 and a line break, so one that
+// lacks either was cut short.
 pub fn read_saved(text: Str) -> Pattern? {
-  claim if result is some(pattern) { text.is_blank() or grid.is_grid_of(text, pattern) }
+  claim if result is some(pattern) { grid.is_grid_of(text, pattern) }
 
-  if text.is_blank() { return Pattern.empty() }
   reading = grid.parse(text) catch _ { return none }
-  if reading.mistakes.is_empty() { reading.pattern } else { none }
+  is_whole = reading.pattern.has_tier(1) and text.ends_with("\n")
+  if is_whole and reading.mistakes.is_empty() { reading.pattern } else { none }
 }
 
-// `saved` is the text of the saved pattern, which is empty if there's none. A damaged one is shown
-// as it is, since laying it out would drop what can't be read.
-pub fn worksheet(bay: Bay, saved: Str) -> Text {
-  pattern = read_saved(saved) else return "{instructions}\n\n{saved.trim_prefix("\u{feff}")}"
+fn as_damaged(saved: Str) -> Text {
+  lines = saved.lines().map(line => "{line}\n")
+  "{instructions}\n\n{lines.join("")}{damage_notice}\n"
+}
+
+// `saved` is the text of the saved pattern, if there is one. A damaged one is shown as it is, since
+// laying it out would drop what can't be read.
+pub fn worksheet(bay: Bay, saved: Str?) -> Text {
+  var pattern = Pattern.empty()
+  if saved is some(text) { pattern = read_saved(text) else return as_damaged(text) }
   fitted = fit_to_bay(bay, pattern)
   heights = grid.print_line("#top", fitted.stacks.map(stack => "{bay.height(stack)}"))
   "{instructions}\n\n{grid.print(fitted)}{heights}\n"

@@ -1,12 +1,12 @@
 import ./pattern { Rod, Stack, Tier }
 import ./samples { bridge_csv, pattern_of, sample_bay }
 
-fn below_instructions(bay: Bay, saved: Str) -> Text {
+fn below_instructions(bay: Bay, saved: Str?) -> Text {
   worksheet(bay, saved).strip_prefix("{instructions}\n\n") else panic("the instructions come first")
 }
 
 test "a new grid has a dot for every cell up to the highest load" {
-  expect below_instructions(sample_bay(), "") == """
+  expect below_instructions(sample_bay(), none) == """
     tier   02   01
        3    .    .
        2    .    .
@@ -17,12 +17,12 @@ test "a new grid has a dot for every cell up to the highest load" {
 }
 
 test "an empty bay still has a row" {
-  expect below_instructions(Bay.parse("stack,height\n4,0", bridge_csv), "")
+  expect below_instructions(Bay.parse("stack,height\n4,0", bridge_csv), none)
     == "tier   04\n   1    .\n#top    0\n"
 }
 
 test "a saved pattern follows the stow, but keeps the rods that are now outside it" {
-  expect below_instructions(sample_bay(), "tier 8 7 1\n5 . . .\n4 . . L60\n1 . R30 L45") == """
+  expect below_instructions(sample_bay(), "tier 8 7 1\n5 . . .\n4 . . L60\n1 . R30 L45\n") == """
     tier   02   01   07
        4    .  L60    .
        3    .    .    .
@@ -34,9 +34,10 @@ test "a saved pattern follows the stow, but keeps the rods that are now outside 
 }
 
 test "a damaged pattern is shown as it is" {
-  damaged = each("tier 2 1\n1 L30 L3O\n", "1 L30 L30\n")
-  expect below_instructions(sample_bay(), damaged) == damaged
-  expect below_instructions(sample_bay(), "\u{feff}{damaged}") == damaged
+  damaged = each("tier 2 1\n1 L30 L3O\n", "1 L30 L30\n", "tier 2 1\n2 L55 .\n", "")
+  shown = "{damaged}{damage_notice}\n"
+  expect below_instructions(sample_bay(), damaged) == shown
+  expect below_instructions(sample_bay(), "\u{feff}{damaged}") == shown
 }
 
 test "the worksheet reads back with exactly the saved rods" (
@@ -48,6 +49,11 @@ test "the worksheet reads back with exactly the saved rods" (
     if saved.has_tier(tier) { continue }
     cells = List.filled_by(saved.stacks.size, at => if at == column { some(rod) } else { none })
     saved.add_row(Row { tier, cells })
+  }
+
+  // A whole file has a row for tier 1.
+  if not saved.has_tier(1) {
+    saved.add_row(Row { tier: 1, cells: saved.stacks.map(_ => none) })
   }
 
   shown = pattern_of(worksheet(sample_bay(), grid.print(saved)))
