@@ -391,3 +391,14 @@ test "a pattern that was cut short isn't counted or saved as if it were whole" w
     expect read_file("bay/pattern.txt.bak") == old_grid
   })
 }
+
+test "printing the count again after the stow has grown keeps the backup" with scenarios {
+  with_bay([Turn { typed: new_grid }, Turn {}], () => {
+    count = run_command("bay").stdout
+    write_file("bay/stacks.csv", "stack,height\n02,4\n01,1\n")
+
+    expect run_command("bay")
+      == CommandResult { stdout: count, stderr: "lash: bay/pattern.txt is unchanged\n" }
+    expect read_file("bay/pattern.txt.bak") == old_grid
+  })
+}
