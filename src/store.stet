@@ -5,7 +5,7 @@ import ./approval { Approved }
 import ./bay { Bay, bridge_file, stacks_file }
 import ./grid
 import ./pattern { Pattern, has_same_rods }
-import ./worksheet { fit_to_bay }
+import ./worksheet { fit_to_bay, read_saved }
 
 pub fn pattern_path(folder: Path) -> Path { "{folder}/pattern.txt" }
 
@@ -21,6 +21,12 @@ spec fn is_print_of(file: [u8], pattern: Pattern) -> Bool {
   any laid_out: Pattern {
     file == grid.print(laid_out).bytes and has_same_rods(laid_out, pattern)
   }
+}
+
+spec fn already_has(file: Snapshot, pattern: Pattern) -> Bool {
+  file.bytes is some(bytes)
+    and read_saved(bytes.utf8_lossy()) is some(saved)
+    and has_same_rods(saved, pattern)
 }
 
 pub type Saved = first | replaced | unchanged
@@ -45,6 +51,9 @@ pub fn save(folder: Path, seen: Snapshot, approved: Approved) -> Saved {
   claim before io.save(to, contents, _) {
     to == backup_path(folder) and seen.bytes is some(old_text) and contents == old_text
   }
+
+  // The one backup isn't spent on a save that changes no rod.
+  claim before io.save(_, _, _) { not already_has(seen, approved.pattern) }
 
   // It doesn't succeed without writing, unless the file already has this pattern.
   claim if succeeds {
