@@ -36,7 +36,8 @@
   however it was typed.
 - A damaged pattern.txt is opened as it is, to be mended, and isn't replaced until the planner
   deletes a `??` line. One that's empty, or lacks tier 1 or its last line break, counts as damaged.
-- Only one backup is kept. Saving an unchanged pattern writes nothing, so the backup stays.
+- Only one backup is kept. A save that changes no rod writes nothing, so the backup stays, even if
+  the stow has changed.
 - A save is refused if someone else changed the pattern while the editor was open.
 - Edits that weren't saved are kept in the temporary folder, unless the planner canceled. If they
   can't be kept, they're printed.

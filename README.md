@@ -60,7 +60,8 @@ These take the bay to be whatever was read from its two tables.
   pattern; it has a column for each stack and a row for each loaded tier; and each rod has a
   container, at or below its stack's loaded height, and an eye for its stack, tier and angle.
 - A sound grid is never reopened, and goes on to the save. That can still fail, but it never succeeds
-  without writing the pattern, unless the file already had it.
+  without writing the pattern, unless the file already had the same rods. Then the backup is left
+  alone too.
 - The pattern that's saved is the one in the text that the planner last closed, with no typed rod
   left out, moved or added. It was checked against tables that were read after the editor closed.
 - A pattern has at most one rod for each container, so no casting gets two pulling the same way.

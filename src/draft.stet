@@ -2,7 +2,7 @@
 import codec
 import sha256
 import ./grid { cell_code, hold_mark, stack_name }
-import ./pattern { Pattern, Stack, Tier }
+import ./pattern { Pattern, differing_cells }
 import ./worksheet { read_saved }
 
 // These comments outlast the errors, which are replaced each time that the grid reopens.
@@ -14,29 +14,6 @@ pub fn stamp_of(saved: [u8]) -> Text { codec.hex(sha256.sha256(saved)[..8]) }
 // A draft that was renamed has no stamp, so it may have been begun from any pattern.
 pub fn was_begun_from(draft_name: Str, saved: [u8]) -> Bool {
   draft_name.ends_with(".{stamp_of(saved)}")
-}
-
-spec fn differs(saved: Pattern, drafted: Pattern, stack: Stack, tier: Tier) -> Bool {
-  opaque
-  saved.rod_at(stack, tier) != drafted.rod_at(stack, tier)
-}
-
-fn differing_cells(saved: Pattern, drafted: Pattern) -> List<(Stack, Tier)> {
-  claim every cell: (Stack, Tier) { result.has(cell) == differs(saved, drafted, cell.0, cell.1) }
-
-  var cells = List<(Stack, Tier)>()
-  for tier in reverse 1..100 {
-    for stack in 0..100 {
-      invariant every cell: (Stack, Tier) {
-        is_done = cell.1 > tier or (cell.1 == tier and cell.0 < stack)
-        cells.has(cell) == (is_done and differs(saved, drafted, cell.0, cell.1))
-      }
-
-      if saved.rod_at(stack, tier) != drafted.rod_at(stack, tier) { cells.push((stack, tier)) }
-    }
-  }
-
-  cells
 }
 
 // Describes what would be undone if this pattern took the saved one's place. That includes a rod

@@ -129,3 +129,32 @@ pub spec fn has_one_rod_per_container(lashings: [Lashing]) -> Bool {
     }
   }
 }
+
+pub spec fn differs(first: Pattern, second: Pattern, stack: Stack, tier: Tier) -> Bool {
+  opaque
+  first.rod_at(stack, tier) != second.rod_at(stack, tier)
+}
+
+pub fn differing_cells(first: Pattern, second: Pattern) -> List<(Stack, Tier)> {
+  claim every cell: (Stack, Tier) { result.has(cell) == differs(first, second, cell.0, cell.1) }
+
+  var cells = List<(Stack, Tier)>()
+  for tier in reverse 1..100 {
+    for stack in 0..100 {
+      invariant every cell: (Stack, Tier) {
+        is_done = cell.1 > tier or (cell.1 == tier and cell.0 < stack)
+        cells.has(cell) == (is_done and differs(first, second, cell.0, cell.1))
+      }
+
+      if first.rod_at(stack, tier) != second.rod_at(stack, tier) { cells.push((stack, tier)) }
+    }
+  }
+
+  cells
+}
+
+pub fn is_same(first: Pattern, second: Pattern) -> Bool {
+  claim result == has_same_rods(first, second)
+
+  differing_cells(first, second).is_empty()
+}

@@ -4,7 +4,7 @@ import io
 import ./approval { Approved }
 import ./bay { Bay, bridge_file, stacks_file }
 import ./grid
-import ./pattern { Pattern, has_same_rods }
+import ./pattern { Pattern, has_same_rods, is_same }
 import ./worksheet { fit_to_bay, read_saved }
 
 pub fn pattern_path(folder: Path) -> Path { "{folder}/pattern.txt" }
@@ -55,10 +55,9 @@ pub fn save(folder: Path, seen: Snapshot, approved: Approved) -> Saved {
   // The one backup isn't spent on a save that changes no rod.
   claim before io.save(_, _, _) { not already_has(seen, approved.pattern) }
 
-  // It doesn't succeed without writing, unless the file already has this pattern.
+  // It doesn't succeed without writing, unless the file already has these rods.
   claim if succeeds {
-    Snapshot.replace_if_unchanged returned _
-      or (seen.bytes is some(old_text) and is_print_of(old_text, approved.pattern))
+    Snapshot.replace_if_unchanged returned _ or already_has(seen, approved.pattern)
   }
 
   claim before io.save(_, _, _) { io.lock returned _ }
@@ -69,13 +68,16 @@ pub fn save(folder: Path, seen: Snapshot, approved: Approved) -> Saved {
   _lock = io.lock("{folder}/")
   if read_pattern(folder).bytes != seen.bytes { fail io.error(pattern_path(folder), :changed) }
 
-  // With tier 1 last, however the rows were typed, a file that's cut short can be told.
-  text = grid.print(fit_to_bay(approved.bay, approved.pattern))
   if seen.bytes is some(old_text) {
-    if old_text == text.bytes { return :unchanged }
+    if read_saved(old_text.utf8_lossy()) is some(saved) and is_same(saved, approved.pattern) {
+      return :unchanged
+    }
+
     io.save(backup_path(folder), old_text)
   }
 
+  // With tier 1 last, however the rows were typed, a file that's cut short can be told.
+  text = grid.print(fit_to_bay(approved.bay, approved.pattern))
   seen.replace_if_unchanged(pattern_path(folder), text)
   if seen.bytes is none { :first } else { :replaced }
 }
