@@ -402,3 +402,17 @@ test "printing the count again after the stow has grown keeps the backup" with s
     expect read_file("bay/pattern.txt.bak") == old_grid
   })
 }
+
+// The texts of all the drafts that the planner is told of.
+fn drafts_named_in(stderr: Str) -> List<Text?> {
+  stderr.lines().filter_map(line => line.cut_text("add --resume ").1).map(name => read_file(name))
+}
+
+test "an editor that fails as it writes doesn't lose the grid that was closed before"
+    with scenarios {
+  with_bay([Turn { typed: bad_grid }, Turn { typed: each("", "tier   02"), exit_code: 1 }], () => {
+    run = run_command("bay")
+    expect run.exit_code == 1
+    expect drafts_named_in(run.stderr).has(bad_grid)
+  })
+}
