@@ -74,6 +74,11 @@ type Edits = nothing | in_memory(Text) | in_file(Path)
 data Draft { edits: Edits = :nothing, stamp: Text = "" }
 
 fn open_editor(text: Str, edit edits: Edits) -> Text {
+  // Only a text that the planner closes can take the place of the one that they closed before.
+  claim if user.any_editor never returned :saved(_) and old edits is :in_memory(_) {
+    edits == old edits
+  }
+
   match user.any_editor(text, io.temp_folder(), ".txt") {
     :saved(edited) if edited.is_blank() => {
       edits = :nothing
