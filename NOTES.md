@@ -40,7 +40,8 @@
   the stow has changed.
 - A save is refused if someone else changed the pattern while the editor was open.
 - Edits that weren't saved are kept in the temporary folder, unless the planner canceled. If they
-  can't be kept, they're printed.
+  can't be kept, they're printed. An editor that fails may have written only part of its changes, so
+  those are one draft, and the grid that was closed before them is another.
 - A draft's name ends with a stamp of the saved pattern that it was begun from. If another has been
   saved since, or the draft was renamed, `--resume` lists the cells that differ, above a `??` line.
   The grid isn't saved until that line is deleted, and the cells that still differ are then printed.

@@ -68,28 +68,29 @@ Options is cli.Cli { bay as "BAY", resume as "--resume DRAFT" }
 type Stop = canceled | unmended(errors: List<Text>) | no_editor | editor_failed | overtaken
 
 // The planner's latest edits, which mustn't be lost if the pattern isn't saved.
-type Edits = nothing | in_memory(Text) | in_file(Path)
+data Edits {
+  closed: Text? = none,  // the text that they last closed
+  left: Path? = none,    // what an editor wrote after that, before it failed
+}
 
 // The stamp is that of the saved pattern that the edits are meant to replace.
-data Draft { edits: Edits = :nothing, stamp: Text = "" }
+data Draft { edits: Edits = Edits {}, stamp: Text = "" }
 
 fn open_editor(text: Str, edit edits: Edits) -> Text {
   // Only a text that the planner closes can take the place of the one that they closed before.
-  claim if user.any_editor never returned :saved(_) and old edits is :in_memory(_) {
-    edits == old edits
-  }
+  claim if user.any_editor never returned :saved(_) { edits.closed == old edits.closed }
 
   match user.any_editor(text, io.temp_folder(), ".txt") {
     :saved(edited) if edited.is_blank() => {
-      edits = :nothing
+      edits.closed = none
       fail Stop.canceled
     }
     :saved(edited) => {
-      edits = :in_memory(edited)
+      edits.closed = edited
       edited
     }
     :draft_left(file, _) => {
-      edits = :in_file(file)
+      edits.left = file
       fail Stop.editor_failed
     }
     :failed(_) => fail Stop.editor_failed
@@ -106,7 +107,7 @@ fn edit_until_approved(folder: Path, take opening: Text, edit edits: Edits) -> A
 
   // However editing ends, the text that the planner last closed is at hand, to keep as a draft.
   claim if last user.any_editor returned :saved(closed) and not closed.is_blank() {
-    edits == :in_memory(closed)
+    edits.closed == some(closed)
   }
 
   var shown = opening
@@ -194,19 +195,25 @@ fn stamp_draft(file: Path, stamp: Str) -> Path {
   stamped
 }
 
+fn offer_draft(news: Str, file: Path, stamp: Str) {
+  tell("{news}. To go on with them, add --resume {stamp_draft(file, stamp).display()}")
+}
+
 fn keep(draft: Draft) {
-  file = match draft.edits {
-    :nothing => return
-    :in_file(left) => left
-    :in_memory(text) => save_draft(text) catch e {
-      return tell(
-        "your edits couldn't be kept ({e.unquoted()}), so here they are:\n{text.lines().join("\n")}"
-      )
-    }
+  claim if draft.edits.closed is some(text) { save_draft(text) called }
+
+  if draft.edits.left is some(file) {
+    offer_draft("the editor's last changes are kept, but may be incomplete", file, draft.stamp)
   }
 
-  kept = stamp_draft(file, draft.stamp)
-  tell("your edits are kept. To go on with them, add --resume {kept.display()}")
+  text = draft.edits.closed else return
+  file = save_draft(text) catch e {
+    return tell(
+      "your edits couldn't be kept ({e.unquoted()}), so here they are:\n{text.lines().join("\n")}"
+    )
+  }
+
+  offer_draft("your edits are kept, as you last closed them", file, draft.stamp)
 }
 
 // Says what happened, and returns the exit code.
