@@ -416,3 +416,15 @@ test "an editor that fails as it writes doesn't lose the grid that was closed be
     expect drafts_named_in(run.stderr).has(bad_grid)
   })
 }
+
+test "a planner whose terminal hangs up can resume their edits" with scenarios {
+  with_bay([Turn { typed: bad_grid }, Turn { takes: 1m }], () => {
+    planner = start_command("bay")
+    _ = tasks.sleep(10s)
+    planner.signal(:hup)
+
+    expect planner.wait_for_exit(2m) == 129
+    expect is_untouched()
+    expect drafts_named_in(planner.stderr()) == [bad_grid]
+  })
+}

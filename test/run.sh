@@ -54,3 +54,15 @@ printf 'tier   02   01\n   2  L55    .\n   1  R45    .\n' | diff - bay/pattern.t
 if EDITOR='sh crash' "$PROGRAM" bay 2> err; then exit 1; fi
 EDITOR=true "$PROGRAM" bay --resume "$(sed -n 's/.*add --resume //p' err)" > out
 diff first bay/pattern.txt
+
+# The planner is stopped after closing the editor, while the save waits for someone else's lock.
+mkfifo held release
+flock bay sh -c 'echo > held; cat release' &
+cat held
+echo 'cat theirs > "$1"; (sleep 2; kill "$(cat pid)") &' > impatient
+EDITOR='sh impatient' sh -c 'echo $$ > pid; exec "$0" bay' "$PROGRAM" 2> err || code=$?
+echo > release
+wait
+test "$code" = 143
+diff first bay/pattern.txt
+diff theirs "$(sed -n 's/.*add --resume //p' err)"
