@@ -1,6 +1,7 @@
 // These tests run the real main on a simulated machine, where a script plays the planner.
 import sim
 import tasks
+import unix
 import server/scenarios { CommandResult, read_file, run_command, start_command, write_file }
 import ./samples { bridge_csv, stacks_csv }
 
@@ -11,9 +12,11 @@ port Planner {
   plan(take turns: List<Turn>)
   next_turn(grid: Str) -> Turn
   grids_seen() -> List<Text>
+  note_written(grid: Str)
+  last_written() -> Text
 }
 
-shared type ScriptedPlanner { turns: List<Turn> = [], grids: List<Text> = [] }
+shared type ScriptedPlanner { turns: List<Turn> = [], grids: List<Text> = [], written: Text = "" }
 
 ScriptedPlanner is Planner {
   fn plan(edit self, take turns: List<Turn>) { @turns.append(turns) }
@@ -24,6 +27,10 @@ ScriptedPlanner is Planner {
   }
 
   fn grids_seen(self) -> List<Text> { @grids }
+
+  fn note_written(edit self, grid: Str) { @written = grid }
+
+  fn last_written(self) -> Text { @written }
 }
 
 with Planner = ScriptedPlanner {}
@@ -35,6 +42,7 @@ fn editor() -> u8 {
   _ = tasks.sleep(turn.takes)
   if turn.typed is some(text) {
     io.save("{file}", text) catch e { panic("{e}") }
+    Planner.note_written(text)
   }
 
   turn.exit_code
@@ -426,5 +434,34 @@ test "a planner whose terminal hangs up can resume their edits" with scenarios {
     expect planner.wait_for_exit(2m) == 129
     expect is_untouched()
     expect drafts_named_in(planner.stderr()) == [bad_grid]
+  })
+}
+
+test "whenever a signal comes, the edits are saved or kept" with scenarios {
+  run_as_written()
+  last_typed = each(new_grid, bad_grid)
+  turns = [Turn { typed: bad_grid }, Turn { typed: last_typed, takes: 1m }, Turn { takes: 1m }]
+  with_bay(turns, () => {
+    planner = start_command("bay")
+    _ = tasks.sleep(10s)
+    signal = each(unix.SignalKind.int, :term, :hup)
+    operation = each(1..=80)
+    (exit_code, paused) = sim.pause_at_file_operation(
+      operation,
+      10s,
+      () => planner.wait_for_exit(5m),
+      _ => planner.signal(signal),
+    )
+
+    if operation == 80 { expect paused is none }  // So no operation was left out.
+    expect exit_code is not none
+    if read_file("bay/pattern.txt") == new_grid {
+      expect read_file("bay/pattern.txt.bak") == old_grid
+      return
+    }
+
+    expect exit_code != 0 and read_file("bay/pattern.txt") == old_grid
+    drafts = drafts_named_in(planner.stderr())
+    expect drafts.any(draft => draft?.replace("#! {bad_rod}\n", "") == Planner.last_written())
   })
 }
