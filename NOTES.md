@@ -42,6 +42,8 @@
 - Edits that weren't saved are kept in the temporary folder, unless the planner canceled. If they
   can't be kept, they're printed. An editor that fails may have written only part of its changes, so
   those are one draft, and the grid that was closed before them is another.
+- A hangup, a plain `kill` or Ctrl-C keeps the edits too, and then ends lash by that signal. While
+  the editor is open, Ctrl-C is the editor's alone.
 - A draft's name ends with a stamp of the saved pattern that it was begun from. If another has been
   saved since, or the draft was renamed, `--resume` lists the cells that differ, above a `??` line.
   The grid isn't saved until that line is deleted, and the cells that still differ are then printed.

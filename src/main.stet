@@ -5,6 +5,7 @@
 import cli
 import file_changes
 import io
+import sockets
 import user
 import ./approval { Approved }
 import ./bay { BadTable }
@@ -76,11 +77,27 @@ data Edits {
 // The stamp is that of the saved pattern that the edits are meant to replace.
 data Draft { edits: Edits = Edits {}, stamp: Text = "" }
 
+// Only the last name in the path is used.
+fn in_temp_folder(path: Str) -> Path { "{io.temp_folder()}/{path.cut_last('/').1 else path}" }
+
+// The editor's file stays where it is if it can't be read back, as when a signal comes just then.
+fn unread_file(problem: io.Error) -> Path? {
+  if not problem.path.ends_with(".txt") { return none }
+  file = in_temp_folder(problem.path)
+  is_there = as_cleanup(() => io.exists(file)) catch _ { true }
+  if is_there { file } else { none }
+}
+
 fn open_editor(text: Str, edit edits: Edits) -> Text {
   // Only a text that the planner closes can take the place of the one that they closed before.
   claim if user.any_editor never returned :saved(_) { edits.closed == old edits.closed }
 
-  match user.any_editor(text, io.temp_folder(), ".txt") {
+  outcome = user.any_editor(text, io.temp_folder(), ".txt") catch problem {
+    edits.left = unread_file(problem)
+    fail problem
+  }
+
+  match outcome {
     :saved(edited) if edited.is_blank() => {
       edits.closed = none
       fail Stop.canceled
@@ -184,11 +201,8 @@ fn save_draft(text: Str) -> Path {
 
 // Returns the draft's new name. One that can't be renamed is still safe to resume, with a warning.
 fn stamp_draft(file: Path, stamp: Str) -> Path {
-  folder = io.temp_folder()
-  shown = file.display()
-  name = shown.cut_last('/').1 else shown
-  stamped: Path = "{folder}/{name}.{stamp}"
-  io.rename("{folder}/{name}", stamped, durable: false) catch _ { return file }
+  stamped = in_temp_folder("{file.display()}.{stamp}")
+  io.rename(in_temp_folder(file.display()), stamped, durable: false) catch _ { return file }
 
   // The sync is apart from the rename, since the draft has its new name even if this fails.
   io.sync_parent(stamped) catch _ {}
@@ -234,10 +248,9 @@ fn report_stop(stop: Stop) -> u8 {
   }
 }
 
-fn main() -> u8 {
+fn run(options: Options) -> u8 {
   claim after edit_and_save(_, _) failed { keep called }
 
-  options = cli.read<Options>("lash") catch e { return cli.report(e) }
   var draft = Draft {}
   approved = edit_and_save(options, edit draft) catch e {
     exit_code = match e {
@@ -246,7 +259,8 @@ fn main() -> u8 {
       io.Error(problem) => report(2, problem.unquoted())
     }
 
-    keep(draft)
+    // After a signal, files can only be written in a cleanup.
+    as_cleanup(() => keep(draft))
     return exit_code
   }
 
@@ -255,4 +269,13 @@ fn main() -> u8 {
   }
 
   0
+}
+
+fn main() -> u8 {
+  options = cli.read<Options>("lash") catch e { return cli.report(e) }
+
+  // A signal makes the editing or the save fail, so that the edits are kept before it ends the run.
+  (exit_code, received) = sockets.until_signal([:int, :term, :hup], 5s, () => run(options))
+  if received is some(signal) { Signals.exit_with_signal(signal) }
+  exit_code
 }
