@@ -42,3 +42,7 @@ test "damage on either side doesn't hide the saved rods" {
   expect with_warning(saved, each("tier 2 1\n2 L7O .\n", "")).contains("#? it's damaged")
   expect with_warning(each("tier 2 1\n2 L70\n", "2 L70 .\n"), saved).contains("L70 in that pattern")
 }
+
+test "a typo in a draft doesn't hide that it would bring back a rod" {
+  expect with_warning("tier 2 1\n2 L70 R55x\n1 . R45\n", saved).contains("\n?? ")
+}
