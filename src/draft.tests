@@ -1,3 +1,4 @@
+import ./pattern { Rod }
 import ./samples { pattern_of }
 
 const saved: Str = "tier 2 1\n2 L70 .\n1 . R45\n"
@@ -45,4 +46,26 @@ test "damage on either side doesn't hide the saved rods" {
 
 test "a typo in a draft doesn't hide that it would bring back a rod" {
   expect with_warning("tier 2 1\n2 L70 R55x\n1 . R45\n", saved).contains("\n?? ")
+}
+
+type Place = Int where 0 <= it <= 3
+
+fn grid_of(codes: [Text]) -> Text {
+  "tier 2 1\n2 {codes[0]} {codes[1]}\n1 {codes[2]} {codes[3]}\n"
+}
+
+// The harm to avoid: a draft undoes a newer pattern, and its planner was never asked.
+test "a draft that differs is held back, even where a typo hides the difference" (
+  cells: [Rod?; 4],
+  changed: Place,
+  drafted: Rod?,
+  mistyped: Place,
+) {
+  if drafted == cells[changed] { return }
+  theirs = cells.map(cell_code)
+  var mine = copy theirs
+  mine[changed] = cell_code(drafted)
+  mine[mistyped].add(each("", "x", " .", "\n"))
+
+  expect with_warning(grid_of(mine), grid_of(theirs)).contains("\n?? ")
 }
