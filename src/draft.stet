@@ -28,6 +28,15 @@ pub fn differences(saved: Str?, drafted: Pattern) -> List<Text> {
   })
 }
 
+// A cell that can't be read counts as a dot, though it may be a rod once it's mended.
+fn draft_differences(saved: Str?, draft: Str) -> List<Text> {
+  if saved is none { return [] }
+  unread = "yours has cells that can't be read, so those may differ"
+  reading = grid.parse(draft) catch _ { return differences(saved, Pattern.empty()) + [unread] }
+  found = differences(saved, reading.pattern)
+  if reading.mistakes.is_empty() { found } else { found + [unread] }
+}
+
 fn is_warning(line: Str) -> Bool {
   line.words().first() is some(mark) and (mark == difference_mark or mark == hold_mark)
 }
@@ -36,8 +45,7 @@ fn is_warning(line: Str) -> Bool {
 // row nor a comment, so the grid can't be approved until the planner has deleted it.
 pub fn with_warning(draft: Str, saved: Str?) -> Text {
   var lines = draft.lines().filter(line => not is_warning(line)).map(line => "{line}\n")
-  drafted = grid.parse(lines.join("")).pattern catch _ { Pattern.empty() }
-  found = differences(saved, drafted)
+  found = draft_differences(saved, lines.join(""))
   if not found.is_empty() {
     lines.push("{difference_mark} The saved pattern may have changed since this draft was begun:\n")
     for difference in found { lines.push("{difference_mark} {difference}\n") }
