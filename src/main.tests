@@ -465,3 +465,13 @@ test "whenever a signal comes, the edits are saved or kept" with scenarios {
     expect drafts.any(draft => draft?.replace("#! {bad_rod}\n", "") == Planner.last_written())
   })
 }
+
+const undone_line: Str = "  stack 01, tier 1: R45 in that pattern, . in yours\n"
+
+test "the draft of a stale draft also says what it has undone" with scenarios {
+  with_overtaken_draft([Turn {}, Turn {}, Turn { typed: first_draft }], draft => {
+    second_draft = draft_named_in(run_command("bay --resume {draft}").stderr)
+    run = run_command("bay --resume {second_draft}")
+    expect run.exit_code == 0 and run.stderr.ends_with(undone_line)
+  })
+}
