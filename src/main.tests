@@ -475,3 +475,21 @@ test "the draft of a stale draft also says what it has undone" with scenarios {
     expect run.exit_code == 0 and run.stderr.ends_with(undone_line)
   })
 }
+
+test "however often a stale draft is put aside, its save says what it has undone" with scenarios {
+  run_as_written()
+  with_overtaken_draft([], first => {
+    var draft = copy first
+    for round in 0..each(0..=2) {
+      // The planner leaves the warning, or confirms it, or deletes it all. Then the editor fails.
+      warned = with_warning(first_draft, second_grid)
+      text = each(warned[..], warned.cut_text("?? ").0, first_draft)
+      Planner.plan([Turn { typed: "{text}# round {round}\n", exit_code: 1 }])
+      draft = draft_named_in(run_command("bay --resume {draft}").stderr)
+    }
+
+    Planner.plan([Turn { typed: first_draft }])
+    run = run_command("bay --resume {draft}")
+    expect run.exit_code == 0 and run.stderr.ends_with(undone_line)
+  })
+}
