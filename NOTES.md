@@ -47,5 +47,6 @@
 - A draft's name ends with a stamp of the saved pattern that it was begun from. If another has been
   saved since, or the draft was renamed, `--resume` lists the cells that differ, above a `??` line.
   The grid isn't saved until that line is deleted, and the cells that still differ are then printed.
-  A cell that can't be read counts as differing.
+  A cell that can't be read counts as differing. A draft of such a draft ends with `.stale`, and
+  asks again.
 - A table can't be a symbolic link to a file outside the bay's folder.

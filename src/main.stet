@@ -9,7 +9,7 @@ import sockets
 import user
 import ./approval { Approved }
 import ./bay { BadTable }
-import ./draft { differences, stamp_of, was_begun_from, with_warning }
+import ./draft { differences, stale_stamp, stamp_of, was_begun_from, with_warning }
 import ./gang
 import ./pattern { Pattern }
 import ./review { is_sound, review }
@@ -74,7 +74,7 @@ data Edits {
   left: Path? = none,    // what an editor wrote after that, before it failed
 }
 
-// The stamp is that of the saved pattern that the edits are meant to replace.
+// The stamp is that of the saved pattern that the edits were begun from.
 data Draft { edits: Edits = Edits {}, stamp: Text = "" }
 
 // Only the last name in the path is used.
@@ -171,9 +171,9 @@ fn edit_and_save(options: Options, edit draft: Draft) -> Approved {
   seen = store.read_pattern(folder)
   old_bytes = seen.bytes else []
   old_text = seen.bytes.map(bytes => bytes.utf8_lossy())
-  draft.stamp = stamp_of(old_bytes)
 
   is_stale = options.resume is some(file) and not was_begun_from(file.path().display(), old_bytes)
+  draft.stamp = if is_stale { stale_stamp } else { stamp_of(old_bytes) }
   opening = if options.resume is some(file) {
     resumed = io.read(file.path()).utf8_lossy()
     if is_stale { with_warning(resumed, old_text) } else { resumed }
