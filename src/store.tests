@@ -1,3 +1,4 @@
+import file_details
 import system { FakeDisk }
 import ./approval { approve }
 import ./pattern { Pattern, Rod, Row, Tier }
@@ -102,4 +103,24 @@ test "no part of a saved file passes for another pattern" (
 
     expect Set.of(reopened.pattern.lashings()) == Set.of(typed.lashings())
   }
+}
+
+table Link     | at: Str           | target: Path {
+  to_pattern   | "pattern.txt.bak" | "pattern.txt"
+  to_stacks    | "pattern.txt.bak" | "stacks.csv"
+  to_bridge    | "pattern.txt.bak" | "bridge.csv"
+  from_pattern | "pattern.txt"     | "pattern.txt.bak"
+  from_bridge  | "bridge.csv"      | "pattern.txt.bak"
+}
+
+test "a backup that's linked to another of the bay's files isn't written" {
+  io.save("bay/stacks.csv", "stacks")
+  io.save("bay/bridge.csv", "bridge")
+  link = each(Link.all)
+  io.remove("bay/{link.at}")
+  file_details.make_symlink(link.target, "bay/{link.at}")
+
+  had = io.read_text("bay/{link.at}")
+  expect save_now(newer) fails io.Error { .. }
+  expect io.read_text("bay/{link.at}") == had
 }
