@@ -49,4 +49,5 @@
   The grid isn't saved until that line is deleted, and the cells that still differ are then printed.
   A cell that can't be read counts as differing. A draft of such a draft ends with `.stale`, and
   asks again.
-- A table can't be a symbolic link to a file outside the bay's folder.
+- None of a bay's files can be a symbolic link to a file outside its folder. A save is refused if
+  pattern.txt.bak is the same file as pattern.txt or a table.

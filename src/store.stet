@@ -29,6 +29,19 @@ spec fn already_has(file: Snapshot, pattern: Pattern) -> Bool {
     and has_same_rods(saved, pattern)
 }
 
+// A save follows links, so a backup that's linked to one of these would overwrite it.
+fn check_backup_is_apart(folder: Path) {
+  backup = backup_path(folder)
+  for file in [pattern_path(folder), "{folder}/{stacks_file}", "{folder}/{bridge_file}"] {
+    if io.is_same_file(backup, file) {
+      fail io.Error {
+        path: "{backup.display()} (the same file as {file.display()})",
+        reason: :link,
+      }
+    }
+  }
+}
+
 pub type Saved = first | replaced | unchanged
 
 // Saves the pattern in place of the one that the planner was shown, which is `seen`. It fails with
@@ -73,6 +86,7 @@ pub fn save(folder: Path, seen: Snapshot, approved: Approved) -> Saved {
       return :unchanged
     }
 
+    check_backup_is_apart(folder)
     io.save(backup_path(folder), old_text)
   }
 
