@@ -69,3 +69,8 @@ test "a draft that differs is held back, even where a typo hides the difference"
 
   expect with_warning(grid_of(mine), grid_of(theirs)).contains("\n?? ")
 }
+
+test "a planner's own comment is kept, even if it looks like a warning" {
+  draft = "{each("#?ask the mate", "#?? sure", "# ?? sure", "# #? sure")}\n{saved}"
+  expect with_warning(draft, saved) == draft
+}
