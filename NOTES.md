@@ -10,6 +10,9 @@
 3. **Can one eye take several rods?** The spec only asks that an eye reaches, so here it can.
 4. **Where does a rod's length come from?** The spec doesn't say. Here each row of the bridge's
    table gives one, and if several rows reach a rod, the first of them counts.
+5. **Is a rod's direction fixed to the ship?** Here `L` and `R` are as the grid is drawn, and the eyes
+   don't limit them. So if stacks.csv is put in the opposite order, every rod keeps its letter, and
+   now reads as pulling the other way.
 
 ## Rules that must always hold
 1. A rod on a loaded container is accepted exactly when the bridge has an eye for its stack, tier
@@ -28,6 +31,7 @@
 - The tables are read again each time the editor closes, since the stow may have changed.
 - The editor is the one in VISUAL, or else EDITOR.
 - A rod's code may be in lower case. A line that begins with `#` is a comment, and isn't saved.
+  Comments that begin with `#!` or the word `#?` are lash's own, and it may replace them.
 - A grid needs a column for each of the bay's stacks, and a row for each loaded tier.
 - A rod above the load gets that error alone, whatever its angle. An unlisted stack counts as empty.
 - A saved rod that the stow has since left without a container is still shown, for the planner to

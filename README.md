@@ -40,6 +40,8 @@ listed below the grid. It isn't saved until you delete the `??` line:
     #? stack 01, tier 2: L45 in that pattern, . in yours
     ?? Copy what should stay, and then delete this line to replace it.
 
+A pattern.txt that's damaged or cut short opens as it is, and is held back by a `??` line too.
+
 The exit code is 0 if the pattern is saved or unchanged, 1 if editing ended with nothing saved, 2 for
 trouble with the arguments, a file or finding an editor, and 3 if only printing the count failed.
 
@@ -59,9 +61,9 @@ These take the bay to be whatever was read from its two tables.
 - A grid is accepted exactly when it's sound. That is, all but its blank lines and comments spell a
   pattern; it has a column for each stack and a row for each loaded tier; and each rod has a
   container, at or below its stack's loaded height, and an eye for its stack, tier and angle.
-- A sound grid is never reopened, and goes on to the save. That can still fail, but it never succeeds
-  without writing the pattern, unless the file already had the same rods. Then the backup is left
-  alone too.
+- A sound grid is never reopened, and goes on to the save. That can still fail. If it succeeds, it
+  has written the pattern, unless the file was whole and already had the same rods. In that case the
+  backup is left alone too.
 - The pattern that's saved is the one in the text that the planner last closed, with no typed rod
   left out, moved or added. It was checked against tables that were read after the editor closed.
 - A pattern has at most one rod for each container, so no casting gets two pulling the same way.
@@ -71,11 +73,12 @@ These take the bay to be whatever was read from its two tables.
 - Laying a saved pattern out on a changed stow drops no rod, and moves none.
 - The count is that of the saved pattern. It has each rod once, under the length in the first row of
   the bridge's table that reaches it, with the lengths from the shortest up, and then the total.
-- Comparing a resumed draft's pattern with the saved one finds exactly the cells that differ.
+- Comparing a resumed draft's pattern with the saved one finds exactly the cells that differ, of
+  those that can be read.
 
 ## What's only tested
 
-- Reading the two tables, and the names of a bay's files.
+- Reading the two tables, the names of a bay's files, and that the backup isn't a link to another.
 - Putting the text that the editor first opens together, and noticing a pattern that's damaged or
   cut short.
 - The errors' wording and places, and that a reopened grid has all that was typed.
