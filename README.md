@@ -85,5 +85,6 @@ These take the bay to be whatever was read from its two tables.
 - How a line of the count is written, and the exit codes.
 - Writing a draft and resuming it. That includes noticing that the saved pattern has changed since,
   and holding the draft back until its planner confirms.
-- Two or three planners at once, a failing disk, a signal, and a power cut during a save or after a draft.
+- Two or three planners at once, a failing disk, a signal, and a power cut during a save or after a
+  draft.
 - The largest bay, of 100 stacks and 99 tiers.
