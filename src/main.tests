@@ -493,3 +493,68 @@ test "however often a stale draft is put aside, its save says what it has undone
     expect run.exit_code == 0 and run.stderr.ends_with(undone_line)
   })
 }
+
+const bay_22_stacks: Str = "stack,height\n04,3\n02,4\n01,4\n03,1\n"
+const bridge_heading: Str = "eye,stack,tier,min_angle,max_angle,length_mm"
+
+// Its last length has lost its last two digits.
+const cut_bridge: Text = """
+  {bridge_heading}
+  04-low,04,2,35,50,2400
+  04-high,04,3,55,70,4600
+  02-low,02,2,35,50,2400
+  02-high,02,3,55,70,4600
+  01-low,01,2,35,50,2400
+  01-high,01,3,55,70,46
+  """
+
+const bay_22_grid: Str = """
+  tier   04   02   01   03
+     4    .    .    .    .
+     3    .    .    .    .
+     2  L45    .    .    .
+     1    .    .    .    .
+
+  """
+
+fn too_short(line: Int) -> Text {
+  "lash: bridge.csv: length_mm: must be at least 1000, on line {line}\n"
+}
+
+test "a length below 1000 mm is refused in any row, before the editor opens" with scenarios {
+  cases: List<(Text, Int)> = [
+    (cut_bridge, 7),
+    ("{cut_bridge}0", 7),
+    ("{bridge_heading}\na,04,2,35,50,1000\nb,04,3,55,70,999\n", 3),
+    ("{bridge_heading}\na,04,2,35,50,2400\nb,09,5,55,70,240\nc,02,2,35,50,2400\n", 3),
+    ("{bridge_heading}\na,04,2,35,50,0\n", 2),
+    ("length_mm,eye,stack,tier,min_angle,max_angle\n2400,a,04,2,35,50\n5,b,04,3,55,70\n", 3),
+  ]
+
+  with_bay([Turn {}], () => {
+    (bridge, line) = each(cases)
+    write_file("bay/stacks.csv", bay_22_stacks)
+    write_file("bay/bridge.csv", bridge)
+    write_file("bay/pattern.txt", bay_22_grid)
+    if each(false, true) { scenarios.remove_file("bay/pattern.txt") }
+    write_file("draft.txt", bay_22_grid)
+
+    expect run_command(each("bay", "bay --resume draft.txt"))
+      == CommandResult { exit_code: 2, stderr: too_short(line) }
+    expect Planner.grids_seen() == []
+  })
+}
+
+test "a length that's cut while the editor is open is refused, and the edits are kept"
+    with scenarios {
+  with_bay([Turn { typed: new_grid, takes: 1m }], () => {
+    planner = start_command("bay")
+    _ = tasks.sleep(10s)
+    write_file("bay/bridge.csv", bridge_csv.trim_suffix("00"))
+
+    expect planner.wait_for_exit(2m) == 2
+    expect planner.stdout() == "" and planner.stderr().starts_with(too_short(6))
+    expect is_untouched()
+    expect drafts_named_in(planner.stderr()) == [new_grid]
+  })
+}
