@@ -69,3 +69,8 @@ pub fn report(approved: Approved) -> Text {
     + shortest_first(counts).map(count_line).join("")
     + report_line("total", "{counts.values().sum()}")
 }
+
+// The harm to avoid, from the gang's side: nobody is sent for a rod that's too short to be real.
+pub proof fn no_short_rod_is_counted(approved: Approved) {
+  claim every count in shortest_first(count_by_length(approved)) { count.key >= 1000 }
+}
