@@ -21,7 +21,7 @@
 3. No corner casting gets two rods pulling the same way.
 4. A printed grid reads back as the same pattern, cell for cell.
 5. The old pattern is backed up before the new one is saved.
-6. The gang's count has every saved rod once, under its length.
+6. The gang's count has every saved rod once, under its length, which is never below 1000 mm.
 7. Nobody's work is dropped without a word: not a saved rod, not a planner's edits, and not a pattern
    that someone else saved meanwhile.
 

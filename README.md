@@ -54,6 +54,9 @@ trouble with the arguments, a file or finding an editor, and 3 if only printing 
 | pattern.txt | the saved grid, which lash writes |
 | pattern.txt.bak | the one before it |
 
+A `length_mm` below 1000 is refused, in any row, since it may be a number that was cut short. Other
+cuts in a table can go unnoticed, and a table needs no last line break.
+
 ## What's proved
 
 These take the bay to be whatever was read from its two tables.
@@ -73,6 +76,7 @@ These take the bay to be whatever was read from its two tables.
 - Laying a saved pattern out on a changed stow drops no rod, and moves none.
 - The count is that of the saved pattern. It has each rod once, under the length in the first row of
   the bridge's table that reaches it, with the lengths from the shortest up, and then the total.
+- The gang is never counted a rod shorter than 1000 mm.
 - Comparing a resumed draft's pattern with the saved one finds exactly the cells that differ, of
   those that can be read.
 

@@ -38,7 +38,7 @@ test "matches a model that lists every angle an eye reaches" (
       tier: spot.tier,
       min_angle,
       max_angle,
-      length_mm: 1,
+      length_mm: 1000,
     })
 
     for angle in min_angle..=max_angle { reachable.add(Spot { ..spot, angle }) }

@@ -7,7 +7,9 @@ pub const bridge_file: Str = "bridge.csv"
 
 // The number of containers in a stack.
 pub type Height = Int where 0 <= it <= 99, "must be from 0 to 99"
-pub type Millimeters = Int where it > 0, "must be above 0"
+
+// The length of a rod. A shorter one is likely to be what's left of a number that was cut.
+pub type Millimeters = Int where it >= 1000, "must be at least 1000"
 
 // A row of stacks.csv.
 pub data Load { stack: Stack, height: Height }

@@ -41,5 +41,10 @@ test "a bad table of eyes is refused" {
   expect problem_with(stacks_csv, "{bridge_csv}\nD,1,1,30,91,2400")
     == "bridge.csv: max_angle: must be from 0 to 90 degrees, on line 7"
   expect problem_with(stacks_csv, "{bridge_csv}\nD,1,1,30,45,0")
-    == "bridge.csv: length_mm: must be above 0, on line 7"
+    == "bridge.csv: length_mm: must be at least 1000, on line 7"
+}
+
+test "the shortest length is read, even with no line break after it" {
+  expect Bay.parse(stacks_csv, "{bridge_csv}\nD,1,3,30,45,1000").reach_for(1, 3, 30)?.length_mm
+    == 1000
 }

@@ -20,12 +20,12 @@ test "lengths are ordered as numbers, and the first row counts even if it's the 
   bay = Bay.parse(stacks_csv, """
     eye,stack,tier,min_angle,max_angle,length_mm
     A,02,3,60,60,12000
-    B,02,3,50,70,100
-    C,02,2,50,70,900
+    B,02,3,50,70,1000
+    C,02,2,50,70,1900
     D,02,1,30,45,2400
-    E,01,1,30,45,900
+    E,01,1,30,45,1900
     """)
 
   expect report(approve(bay, pattern_of("tier 2 1\n3 L60 .\n2 L60 .\n1 L30 R45")))
-    == "  length  rods\n  900 mm     2\n 2400 mm     1\n12000 mm     1\n   total     4\n"
+    == "  length  rods\n 1900 mm     2\n 2400 mm     1\n12000 mm     1\n   total     4\n"
 }
