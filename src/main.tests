@@ -558,3 +558,33 @@ test "a length that's cut while the editor is open is refused, and the edits are
     expect drafts_named_in(planner.stderr()) == [new_grid]
   })
 }
+
+test "mending a damaged pattern keeps the last whole one, and says where the damage went"
+    with scenarios {
+  with_bay([Turn { typed: new_grid }, Turn { typed: second_grid }], () => {
+    expect run_command("bay").exit_code == 0
+    write_file("bay/pattern.txt", "")
+
+    run = run_command("bay")
+    expect read_file("bay/pattern.txt.bak") == old_grid
+    expect read_file("bay/pattern.txt.damaged") == ""
+    expect read_file("bay/pattern.txt") == second_grid
+    expect run.exit_code == 0
+    expect run.stderr
+      == "lash: saved bay/pattern.txt, and the damaged file is in bay/pattern.txt.damaged\n"
+  })
+}
+
+test "if a damaged pattern can't be copied, nothing is saved and the edits are kept"
+    with scenarios {
+  with_bay([Turn { typed: new_grid }], () => {
+    write_file("bay/pattern.txt", "tier")
+    write_file("bay/pattern.txt.damaged/in-the-way", "")
+
+    run = run_command("bay")
+    expect run.exit_code == 2 and run.stdout == ""
+    expect run.stderr.starts_with("lash: bay/pattern.txt.damaged: it's a folder\n")
+    expect drafts_named_in(run.stderr) == [new_grid]
+    expect read_file("bay/pattern.txt") == "tier" and read_file("bay/pattern.txt.bak") is none
+  })
+}
