@@ -29,6 +29,8 @@ spec fn already_has(file: Snapshot, pattern: Pattern) -> Bool {
     and has_same_rods(saved, pattern)
 }
 
+spec fn is_whole(file: [u8]) -> Bool { read_saved(file.utf8_lossy()) is not none }
+
 // A save follows links, so a backup that's linked to one of these would overwrite it.
 fn check_backup_is_apart(folder: Path) {
   backup = backup_path(folder)
@@ -64,6 +66,9 @@ pub fn save(folder: Path, seen: Snapshot, approved: Approved) -> Saved {
   claim before io.save(to, contents, _) {
     to == backup_path(folder) and seen.bytes is some(old_text) and contents == old_text
   }
+
+  // A damaged file never takes the backup's place.
+  claim before io.save(to, contents, _) { is_whole(contents) or to != backup_path(folder) }
 
   // The one backup isn't spent on a save that changes no rod.
   claim before io.save(_, _, _) { not already_has(seen, approved.pattern) }

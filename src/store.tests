@@ -124,3 +124,101 @@ test "a backup that's linked to another of the bay's files isn't written" {
   expect save_now(newer) fails io.Error { .. }
   expect io.read_text("bay/{link.at}") == had
 }
+
+fn bytes_in(name: Str) -> List<u8>? { Fs.files.get("bay/{name}") }
+
+// The harm to avoid: the last whole pattern, or what's left of a later one, is written over.
+test "whatever is damaged, it's copied apart, and the backup stays as it was" (
+  cut: u8,
+  junk: List<u8>,
+  has_backup: Bool,
+  earlier_copy: List<u8>?,
+) {
+  // No line break is added, so the file never ends as a whole one does.
+  damaged =
+    concat([current[..Int(cut) % current.size].trim_end(), junk.filter(byte => byte != '\n')])
+  io.save("bay/pattern.txt", damaged)
+  if not has_backup { io.remove("bay/pattern.txt.bak") }
+  if earlier_copy is some(bytes) { io.save("bay/pattern.txt.damaged", bytes) }
+  backup = bytes_in("pattern.txt.bak")
+
+  _ = save_now(newer)
+  expect bytes_in("pattern.txt.bak") == backup
+  expect bytes_in("pattern.txt.damaged") == damaged
+  expect io.read_text("bay/pattern.txt") == newer
+}
+
+test "a power cut at any point leaves a damaged file in its place or in its copy" {
+  damaged = current.trim_end()
+  io.save("bay/pattern.txt", damaged)
+  cut_after = each(0..=20)
+  Disk.power_loss_after = cut_after
+  is_saved = (save_now(newer) != :unchanged) catch _ { false }
+  Disk.restart(each(0..10))
+
+  if cut_after == 20 { expect is_saved }  // So no step of the save was left out.
+  expect (holds(newer, backup: older) and io.read_text("bay/pattern.txt.damaged") == damaged)
+    or (not is_saved and holds(damaged, backup: older))
+}
+
+table BayFile | name_in_bay: Path | path: Path {
+  pattern     | "pattern.txt"     | "bay/pattern.txt"
+  backup      | "pattern.txt.bak" | "bay/pattern.txt.bak"
+  stacks      | "stacks.csv"      | "bay/stacks.csv"
+  bridge      | "bridge.csv"      | "bay/bridge.csv"
+}
+
+type Linking = from_copy | to_copy | hard | both_to_another
+
+test "a damaged copy that's linked to another of the bay's files isn't written" {
+  for any_file in BayFile.all { io.save(any_file.path, any_file.name) }
+  other = each(BayFile.all)
+  file = other.path
+  damaged: Path = "bay/pattern.txt.damaged"
+  match each(Linking.all) {
+    :from_copy => file_details.make_symlink(other.name_in_bay, damaged)
+    :hard => file_details.make_hard_link(file, damaged)
+    :to_copy => {
+      io.rename(file, damaged)
+      file_details.make_symlink("pattern.txt.damaged", file)
+    }
+    :both_to_another => {
+      io.rename(file, "bay/another")
+      file_details.make_symlink("another", file)
+      file_details.make_symlink("../bay/another", damaged)
+    }
+  }
+
+  expect save_now(newer) fails io.Error { reason: :link, .. }
+  for any_file in BayFile.all { expect io.read_text(any_file.path) == any_file.name }
+}
+
+test "a missing backup isn't made by a link that it shares with the damaged copy" {
+  io.save("bay/pattern.txt", "")
+  io.remove("bay/pattern.txt.bak")
+  linking = each(Linking.from_copy, :to_copy, :both_to_another)
+  if linking is :from_copy {
+    file_details.make_symlink("pattern.txt.bak", "bay/pattern.txt.damaged")
+  } else if linking is :to_copy {
+    file_details.make_symlink("pattern.txt.damaged", "bay/pattern.txt.bak")
+  } else {
+    file_details.make_symlink("another", "bay/pattern.txt.bak")
+    file_details.make_symlink("../bay/another", "bay/pattern.txt.damaged")
+  }
+
+  expect save_now(newer) fails io.Error { reason: :link, .. }
+  expect io.read_text("bay/pattern.txt") == "" and not io.exists("bay/pattern.txt.bak")
+}
+
+test "a copy may be linked to a file of its own, which needn't be there yet" {
+  io.remove("bay/pattern.txt.bak")
+  for name in ["bak", "damaged"] { io.make_folders("bay/{name}") }
+  file_details.make_symlink("bak/pattern.txt", "bay/pattern.txt.bak")
+  file_details.make_symlink("damaged/pattern.txt", "bay/pattern.txt.damaged")
+
+  io.save("bay/pattern.txt", "tier")
+  _ = save_now(current)
+  _ = save_now(newer)
+  expect bytes_in("damaged/pattern.txt") == "tier".bytes
+  expect bytes_in("bak/pattern.txt") == current.bytes
+}
