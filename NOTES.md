@@ -20,7 +20,8 @@
 2. No saved pattern has a rod above its stack's loaded height.
 3. No corner casting gets two rods pulling the same way.
 4. A printed grid reads back as the same pattern, cell for cell.
-5. The old pattern is backed up before the new one is saved.
+5. Whatever pattern.txt held is safely copied before it's replaced, and a damaged file never takes
+   the backup's place.
 6. The gang's count has every saved rod once, under its length, which is never below 1000 mm.
 7. Nobody's work is dropped without a word: not a saved rod, not a planner's edits, and not a pattern
    that someone else saved meanwhile.
@@ -40,8 +41,8 @@
   however it was typed.
 - A damaged pattern.txt is opened as it is, to be mended, and isn't replaced until the planner
   deletes a `??` line. One that's empty, or lacks tier 1 or its last line break, counts as damaged.
-- Only one backup is kept. A save that changes no rod writes nothing, so the backup stays, even if
-  the stow has changed.
+- Only one backup and one damaged copy are kept. If the copy can't be written, nothing is saved.
+- A save that changes no rod writes nothing, so the backup stays, even if the stow has changed.
 - A save is refused if someone else changed the pattern while the editor was open.
 - Edits that weren't saved are kept in the temporary folder, unless the planner canceled. If they
   can't be kept, they're printed. An editor that fails may have written only part of its changes, so
@@ -53,5 +54,6 @@
   The grid isn't saved until that line is deleted, and the cells that still differ are then printed.
   A cell that can't be read counts as differing. A draft of such a draft ends with `.stale`, and
   asks again.
-- None of a bay's files can be a symbolic link to a file outside its folder. A save is refused if
-  pattern.txt.bak is the same file as pattern.txt or a table.
+- None of a bay's files can be a symbolic link to a file outside its folder. A save is refused if the
+  copy that it has to write is the same file as pattern.txt or a table. So is one whose damaged copy
+  is the same file as the backup, even by a link to a file that isn't there yet.

@@ -40,7 +40,8 @@ listed below the grid. It isn't saved until you delete the `??` line:
     #? stack 01, tier 2: L45 in that pattern, . in yours
     ?? Copy what should stay, and then delete this line to replace it.
 
-A pattern.txt that's damaged or cut short opens as it is, and is held back by a `??` line too.
+A pattern.txt that's damaged or cut short opens as it is, and is held back by a `??` line too. When
+you've mended it, the damaged file goes to pattern.txt.damaged, and the backup stays as it was.
 
 The exit code is 0 if the pattern is saved or unchanged, 1 if editing ended with nothing saved, 2 for
 trouble with the arguments, a file or finding an editor, and 3 if only printing the count failed.
@@ -52,7 +53,8 @@ trouble with the arguments, a file or finding an editor, and 3 if only printing 
 | stacks.csv | `stack,height`: how many containers each stack has, in the order of the grid's columns |
 | bridge.csv | `eye,stack,tier,min_angle,max_angle,length_mm`: a row for each container that an eye reaches, with the angles (both ends count) and the rod's length |
 | pattern.txt | the saved grid, which lash writes |
-| pattern.txt.bak | the one before it |
+| pattern.txt.bak | the last whole pattern before it |
+| pattern.txt.damaged | the last damaged pattern.txt that was replaced |
 
 A `length_mm` below 1000 is refused, in any row, since it may be a number that was cut short. Other
 cuts in a table can go unnoticed, and a table needs no last line break.
@@ -71,8 +73,9 @@ These take the bay to be whatever was read from its two tables.
   left out, moved or added. It was checked against tables that were read after the editor closed.
 - A pattern has at most one rod for each container, so no casting gets two pulling the same way.
 - A printed grid reads back as the same pattern, cell for cell.
-- The old pattern is written to the backup before it's replaced. The old pattern is the one that was
-  read before the editor first opened, and Stet's library is trusted to replace no other.
+- The old pattern.txt is copied before it's replaced: to the backup if it was found whole, and else
+  to pattern.txt.damaged alone. The old file is the one that was read before the editor first opened,
+  and Stet's library is trusted to replace no other.
 - Laying a saved pattern out on a changed stow drops no rod, and moves none.
 - The count is that of the saved pattern. It has each rod once, under the length in the first row of
   the bridge's table that reaches it, with the lengths from the shortest up, and then the total.
@@ -82,7 +85,7 @@ These take the bay to be whatever was read from its two tables.
 
 ## What's only tested
 
-- Reading the two tables, the names of a bay's files, and that the backup isn't a link to another.
+- Reading the two tables, the names of a bay's files, and that neither copy is linked to another.
 - Putting the text that the editor first opens together, and noticing a pattern that's damaged or
   cut short.
 - The errors' wording and places, and that a reopened grid has all that was typed.

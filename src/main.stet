@@ -147,6 +147,7 @@ fn describe_save(folder: Path, saved: store.Saved) -> Text {
   match saved {
     :first => "saved {pattern}"
     :replaced => "saved {pattern}, and the old pattern is in {store.backup_path(folder).display()}"
+    :mended => "saved {pattern}, and the damaged file is in {store.damaged_path(folder).display()}"
     :unchanged => "{pattern} is unchanged"
   }
 }

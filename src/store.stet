@@ -1,5 +1,6 @@
 // The files in a bay's folder.
 import file_changes { Snapshot }
+import file_details
 import io
 import ./approval { Approved }
 import ./bay { Bay, bridge_file, stacks_file }
@@ -10,6 +11,8 @@ import ./worksheet { fit_to_bay, read_saved }
 pub fn pattern_path(folder: Path) -> Path { "{folder}/pattern.txt" }
 
 pub fn backup_path(folder: Path) -> Path { "{folder}/pattern.txt.bak" }
+
+pub fn damaged_path(folder: Path) -> Path { "{folder}/pattern.txt.damaged" }
 
 pub fn read_bay(folder: Path) -> Bay {
   Bay.parse(io.read_text("{folder}/{stacks_file}"), io.read_text("{folder}/{bridge_file}"))
@@ -31,44 +34,62 @@ spec fn already_has(file: Snapshot, pattern: Pattern) -> Bool {
 
 spec fn is_whole(file: [u8]) -> Bool { read_saved(file.utf8_lossy()) is not none }
 
-// A save follows links, so a backup that's linked to one of these would overwrite it.
-fn check_backup_is_apart(folder: Path) {
-  backup = backup_path(folder)
+// A whole pattern is copied to the backup, and a damaged one never is.
+spec fn is_place_for(copy_path: Path, file: [u8], folder: Path) -> Bool {
+  copy_path == if is_whole(file) { backup_path(folder) } else { damaged_path(folder) }
+}
+
+// The folder and the name that a save would write, even through a link to a missing file.
+fn destination(path: Path) -> (Int, Int, Text) {
+  file_details.with_parent(file_details.resolve_link(path), (parent, name) => {
+    details = file_details.metadata_of(parent)
+    (details.device, details.inode, copy name)
+  })
+}
+
+fn same_file_error(copy_path: Path, other: Path) -> io.Error {
+  io.Error { path: "{copy_path.display()} (the same file as {other.display()})", reason: :link }
+}
+
+fn save_copy(folder: Path, copy_path: Path, old_text: [u8]) {
+  // A save follows links, so a copy that's linked to one of these would overwrite it.
   for file in [pattern_path(folder), "{folder}/{stacks_file}", "{folder}/{bridge_file}"] {
-    if io.is_same_file(backup, file) {
-      fail io.Error {
-        path: "{backup.display()} (the same file as {file.display()})",
-        reason: :link,
-      }
-    }
+    if io.is_same_file(copy_path, file) { fail same_file_error(copy_path, file) }
+  }
+
+  io.save(copy_path, old_text)
+}
+
+// Even a backup that's missing could be made, by a link between it and the damaged copy.
+fn check_damaged_is_apart_from_backup(folder: Path) {
+  (damaged, backup) = (damaged_path(folder), backup_path(folder))
+  if io.is_same_file(damaged, backup) or destination(damaged) == destination(backup) {
+    fail same_file_error(damaged, backup)
   }
 }
 
-pub type Saved = first | replaced | unchanged
+pub type Saved = first | replaced | mended | unchanged
 
 // Saves the pattern in place of the one that the planner was shown, which is `seen`. It fails with
 // `changed` if someone else has saved another since then.
 pub fn save(folder: Path, seen: Snapshot, approved: Approved) -> Saved {
-  // What's replaced is the old pattern, and only once its bytes are safely in the backup.
+  // What's replaced is the old file, and only once its bytes are safely copied.
   claim before Snapshot.replace_if_unchanged(replaced, path, _, _) {
     path == pattern_path(folder)
       and replaced.bytes == seen.bytes
       and if seen.bytes is some(old_text) {
         any io.save(to, contents, durable) returned _ {
-          to == backup_path(folder) and contents == old_text and durable
+          is_place_for(to, old_text, folder) and contents == old_text and durable
         }
       }
   }
 
-  // Nothing else is written but the approved pattern and that backup.
+  // Nothing else is written but the approved pattern and that copy.
   claim before Snapshot.replace_if_unchanged(_, _, text, _) { is_print_of(text, approved.pattern) }
 
   claim before io.save(to, contents, _) {
-    to == backup_path(folder) and seen.bytes is some(old_text) and contents == old_text
+    seen.bytes is some(old_text) and is_place_for(to, old_text, folder) and contents == old_text
   }
-
-  // A damaged file never takes the backup's place.
-  claim before io.save(to, contents, _) { is_whole(contents) or to != backup_path(folder) }
 
   // The one backup isn't spent on a save that changes no rod.
   claim before io.save(_, _, _) { not already_has(seen, approved.pattern) }
@@ -79,24 +100,34 @@ pub fn save(folder: Path, seen: Snapshot, approved: Approved) -> Saved {
   }
 
   claim before io.save(_, _, _) { io.lock returned _ }
-  claim never uses files except [files.read, io.lock, io.save, Snapshot.replace_if_unchanged]
+  claim never uses files except [
+    files.read,
+    file_details.with_parent,
+    io.lock,
+    io.save,
+    Snapshot.replace_if_unchanged,
+  ]
 
   // Without the lock and this early check, a planner whose save is refused could still overwrite
   // the backup.
   _lock = io.lock("{folder}/")
   if read_pattern(folder).bytes != seen.bytes { fail io.error(pattern_path(folder), :changed) }
 
+  var outcome = Saved.first
   if seen.bytes is some(old_text) {
-    if read_saved(old_text.utf8_lossy()) is some(saved) and is_same(saved, approved.pattern) {
-      return :unchanged
+    if read_saved(old_text.utf8_lossy()) is some(saved) {
+      if is_same(saved, approved.pattern) { return :unchanged }
+      save_copy(folder, backup_path(folder), old_text)
+      outcome = :replaced
+    } else {
+      check_damaged_is_apart_from_backup(folder)
+      save_copy(folder, damaged_path(folder), old_text)
+      outcome = :mended
     }
-
-    check_backup_is_apart(folder)
-    io.save(backup_path(folder), old_text)
   }
 
   // With tier 1 last, however the rows were typed, a file that's cut short can be told.
   text = grid.print(fit_to_bay(approved.bay, approved.pattern))
   seen.replace_if_unchanged(pattern_path(folder), text)
-  if seen.bytes is none { :first } else { :replaced }
+  outcome
 }

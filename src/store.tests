@@ -207,7 +207,7 @@ test "a missing backup isn't made by a link that it shares with the damaged copy
   }
 
   expect save_now(newer) fails io.Error { reason: :link, .. }
-  expect io.read_text("bay/pattern.txt") == "" and not io.exists("bay/pattern.txt.bak")
+  expect io.read_text("bay/pattern.txt") == "" and io.stat("bay/pattern.txt.bak") is none
 }
 
 test "a copy may be linked to a file of its own, which needn't be there yet" {
