@@ -1,5 +1,6 @@
 import file_details
 import system { FakeDisk }
+import unix
 import ./approval { approve }
 import ./pattern { Pattern, Rod, Row, Tier }
 import ./review { review }
@@ -221,4 +222,15 @@ test "a copy may be linked to a file of its own, which needn't be there yet" {
   _ = save_now(newer)
   expect bytes_in("damaged/pattern.txt") == "tier".bytes
   expect bytes_in("bak/pattern.txt") == current.bytes
+}
+
+fn details_of(path: Path) -> unix.Metadata {
+  file_details.metadata(path, follow: true) else panic("the file is there")
+}
+
+test "a private pattern gets a private backup" {
+  if each(false, true) { io.remove("bay/pattern.txt.bak") }
+  file_details.chmod("bay/pattern.txt", 0o600)
+  expect save_now(newer) == :replaced
+  expect details_of("bay/pattern.txt.bak").mode == 0o600
 }
