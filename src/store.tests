@@ -234,3 +234,87 @@ test "a private pattern gets a private backup" {
   expect save_now(newer) == :replaced
   expect details_of("bay/pattern.txt.bak").mode == 0o600
 }
+
+// Who besides its owner may use a file: the bits for its group and for everyone else.
+type SharedBits = Int where 0 <= it <= 0o77
+data Access { bits: SharedBits, user: u8, group: u8 }
+
+fn grant(path: Path, access: Access) {
+  file_details.chown(path, Int(access.user), Int(access.group))
+  file_details.chmod(path, 0o600 + access.bits)
+}
+
+fn access_to(path: Path) -> (Int, Int, Int) {
+  details = details_of(path)
+  (details.mode, details.user, details.group)
+}
+
+table Copied | text: Str | path: Path {
+  whole      | current   | "bay/pattern.txt.bak"
+  damaged    | "tier 02" | "bay/pattern.txt.damaged"
+}
+
+// The harm to avoid: a copy shows the pattern to someone new, or hides it from a colleague.
+test "a copy has the pattern's permissions, whatever an older one had" (
+  copied: Copied,
+  access: Access,
+  older_access: Access?,
+  is_linked: Bool,
+) {
+  io.save("bay/pattern.txt", copied.text)
+  grant("bay/pattern.txt", access)
+  if is_linked {
+    io.rename("bay/pattern.txt", "bay/another")
+    file_details.make_symlink("another", "bay/pattern.txt")
+  }
+
+  io.remove(copied.path)
+  if older_access is some(had) {
+    io.save(copied.path, older)
+    grant(copied.path, had)
+  }
+
+  expected = access_to("bay/pattern.txt")
+  _ = save_now(newer)
+  expect io.read_text(copied.path) == copied.text
+  expect access_to(copied.path) == expected and access_to("bay/pattern.txt") == expected
+}
+
+test "a power cut at any point leaves no part of a private pattern for others to read" {
+  copied = each(Copied.all)
+  io.save(copied.path, "open to all")
+  io.save_private("bay/pattern.txt", copied.text)
+  was_open = [[], copy older.bytes, copy "open to all".bytes]
+  cut_after = each(0..=20)
+  Disk.power_loss_after = cut_after
+  is_saved = (save_now(newer) != :unchanged) catch _ { false }
+  Disk.restart(each(0..10))
+
+  if cut_after == 20 { expect is_saved }  // So no step of the save was left out.
+  for name in io.list_names("bay") {
+    expect details_of("bay/{name}").mode == 0o600 or was_open.has(io.read("bay/{name}"))
+  }
+}
+
+test "a copy that's read-only isn't replaced" {
+  copied = each(Copied.all)
+  io.save("bay/pattern.txt", copied.text)
+  io.save(copied.path, older)
+  file_details.chmod(copied.path, 0o444)
+
+  expect save_now(newer) fails io.Error { reason: :denied, .. }
+  expect io.read_text("bay/pattern.txt") == copied.text and io.read_text(copied.path) == older
+}
+
+test "a read-only pattern can be saved as soon as it's made writable" {
+  file_details.chmod("bay/pattern.txt", 0o444)
+  expect save_now(newer) fails io.Error { reason: :denied, .. }
+  file_details.chmod("bay/pattern.txt", 0o644)
+  expect save_now(newer) == :replaced
+}
+
+test "a disk whose modes can't be changed still takes a save" {
+  Fs.fixed_mode = 0o755
+  expect save_now(newer) == :replaced
+  expect holds(newer, backup: current)
+}
