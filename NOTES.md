@@ -25,6 +25,7 @@
 6. The gang's count has every saved rod once, under its length, which is never below 1000 mm.
 7. Nobody's work is dropped without a word: not a saved rod, not a planner's edits, and not a pattern
    that someone else saved meanwhile.
+8. A backup or a damaged copy is never written for anyone to read whom pattern.txt shuts out.
 
 ## Other rules
 - Stacks are numbered 0 to 99 and tiers 1 to 99, as in a stowage position. Angles are 0 to 90.
@@ -42,6 +43,8 @@
 - A damaged pattern.txt is opened as it is, to be mended, and isn't replaced until the planner
   deletes a `??` line. One that's empty, or lacks tier 1 or its last line break, counts as damaged.
 - Only one backup and one damaged copy are kept. If the copy can't be written, nothing is saved.
+- A copy whose permissions can't be made the same as pattern.txt's is private to the planner. One
+  that a save doesn't write keeps the permissions that it has.
 - A save that changes no rod writes nothing, so the backup stays, even if the stow has changed.
 - A save is refused if someone else changed the pattern while the editor was open.
 - Edits that weren't saved are kept in the temporary folder, unless the planner canceled. If they

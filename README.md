@@ -56,6 +56,8 @@ trouble with the arguments, a file or finding an editor, and 3 if only printing 
 | pattern.txt.bak | the last whole pattern before it |
 | pattern.txt.damaged | the last damaged pattern.txt that was replaced |
 
+When either copy is written, it gets pattern.txt's permissions, whatever an older copy had.
+
 A `length_mm` below 1000 is refused, in any row, since it may be a number that was cut short. Other
 cuts in a table can go unnoticed, and a table needs no last line break.
 
@@ -86,6 +88,7 @@ These take the bay to be whatever was read from its two tables.
 ## What's only tested
 
 - Reading the two tables, the names of a bay's files, and that neither copy is linked to another.
+- The permissions of the backup and the damaged copy.
 - Putting the text that the editor first opens together, and noticing a pattern that's damaged or
   cut short.
 - The errors' wording and places, and that a reopened grid has all that was typed.

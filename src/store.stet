@@ -51,13 +51,23 @@ fn same_file_error(copy_path: Path, other: Path) -> io.Error {
   io.Error { path: "{copy_path.display()} (the same file as {other.display()})", reason: :link }
 }
 
+// The copy gets pattern.txt's permissions. Until then it's private, whatever an older copy's were.
 fn save_copy(folder: Path, copy_path: Path, old_text: [u8]) {
   // A save follows links, so a copy that's linked to one of these would overwrite it.
   for file in [pattern_path(folder), "{folder}/{stacks_file}", "{folder}/{bridge_file}"] {
     if io.is_same_file(copy_path, file) { fail same_file_error(copy_path, file) }
   }
 
-  io.save(copy_path, old_text)
+  // A private save replaces even a file that this user may not write, so that's checked first. A
+  // read-only pattern is refused here too, or its copy would be read-only and stop later saves.
+  original = io.open_to_write(pattern_path(folder), create: false)
+  if io.stat(copy_path) is not none { _ = io.open_to_write(copy_path, create: false) }
+  io.save_private(copy_path, old_text)
+
+  // A signal mustn't leave colleagues shut out. If the disk refuses, the copy just stays private.
+  as_cleanup(() => {
+    _ = file_details.copy_permissions(original, io.open_to_write(copy_path, create: false))
+  }) catch _ {}
 }
 
 // Even a backup that's missing could be made, by a link between it and the damaged copy.
@@ -78,8 +88,8 @@ pub fn save(folder: Path, seen: Snapshot, approved: Approved) -> Saved {
     path == pattern_path(folder)
       and replaced.bytes == seen.bytes
       and if seen.bytes is some(old_text) {
-        any io.save(to, contents, durable) returned _ {
-          is_place_for(to, old_text, folder) and contents == old_text and durable
+        any io.save_private(to, contents) returned _ {
+          is_place_for(to, old_text, folder) and contents == old_text
         }
       }
   }
@@ -87,24 +97,27 @@ pub fn save(folder: Path, seen: Snapshot, approved: Approved) -> Saved {
   // Nothing else is written but the approved pattern and that copy.
   claim before Snapshot.replace_if_unchanged(_, _, text, _) { is_print_of(text, approved.pattern) }
 
-  claim before io.save(to, contents, _) {
+  claim before io.save_private(to, contents) {
     seen.bytes is some(old_text) and is_place_for(to, old_text, folder) and contents == old_text
   }
 
   // The one backup isn't spent on a save that changes no rod.
-  claim before io.save(_, _, _) { not already_has(seen, approved.pattern) }
+  claim before io.save_private(_, _) { not already_has(seen, approved.pattern) }
 
   // It doesn't succeed without writing, unless the file already has these rods.
   claim if succeeds {
     Snapshot.replace_if_unchanged returned _ or already_has(seen, approved.pattern)
   }
 
-  claim before io.save(_, _, _) { io.lock returned _ }
+  claim before io.save_private(_, _) { io.lock returned _ }
+  claim before io.open_to_write(_, create, _) { not create }
   claim never uses files except [
     files.read,
     file_details.with_parent,
     io.lock,
-    io.save,
+    io.open_to_write,
+    io.save_private,
+    file_details.copy_permissions,
     Snapshot.replace_if_unchanged,
   ]
 

@@ -318,3 +318,13 @@ test "a disk whose modes can't be changed still takes a save" {
   expect save_now(newer) == :replaced
   expect holds(newer, backup: current)
 }
+
+test "a copy that can't have the pattern's group isn't opened to another" {
+  grant("bay/pattern.txt", Access { bits: 0o40, user: 5, group: 7 })
+  file_details.chown("bay/pattern.txt.bak", 5, 5)
+  (Fs.user, Fs.group) = (5, 5)
+
+  // The pattern can't keep its group either.
+  expect save_now(newer) fails io.Error { reason: :denied, .. }
+  expect access_to("bay/pattern.txt.bak") == (0o600, 5, 5)
+}

@@ -66,3 +66,13 @@ wait
 test "$code" = 143
 diff first bay/pattern.txt
 diff theirs "$(sed -n 's/.*add --resume //p' err)"
+
+# Each copy gets the pattern's permissions, though the older backup is open to all.
+chmod 666 bay/pattern.txt.bak
+chmod 640 bay/pattern.txt
+EDITOR='cp theirs' "$PROGRAM" bay > out
+: > bay/pattern.txt
+EDITOR='cp mine' "$PROGRAM" bay > out
+diff first bay/pattern.txt.bak
+test ! -s bay/pattern.txt.damaged
+test "$(ls -l bay/pattern.txt* | grep -c '^-rw-r-----')" = 3
