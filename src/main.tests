@@ -588,3 +588,45 @@ test "if a damaged pattern can't be copied, nothing is saved and the edits are k
     expect read_file("bay/pattern.txt") == "tier" and read_file("bay/pattern.txt.bak") is none
   })
 }
+
+const old_heights: Str = "#top    3    4    4    1\n"
+const new_heights: Str = "#top    3    4    4    3\n"
+
+fn with_bay_22(turns: [Turn], scene: fn()) {
+  with_bay(turns, () => {
+    write_file("bay/stacks.csv", bay_22_stacks)
+    write_file("bay/bridge.csv", "{cut_bridge}00")
+    scenarios.remove_file("bay/pattern.txt")
+    scene()
+  })
+}
+
+fn load_stack_03() {
+  write_file("bay/stacks.csv", bay_22_stacks.replace("03,1", "03,3"))
+}
+
+test "a resumed draft shows the heights as they are now" with scenarios {
+  with_bay_22([Turn { typed: bay_22_grid + old_heights, exit_code: 1 }, Turn {}], () => {
+    draft = draft_named_in(run_command("bay").stderr)
+    load_stack_03()
+
+    expect run_command("bay --resume {draft}").exit_code == 0
+    expect Planner.grids_seen()[1] == bay_22_grid + new_heights
+  })
+}
+
+test "a grid reopens with the heights as they are now, and then stops if it's left alone"
+    with scenarios {
+  typed = bay_22_grid.replace("L45", "L89") + old_heights
+  with_bay_22([Turn { typed }, Turn { takes: 1m }, Turn {}], () => {
+    planner = start_command("bay")
+    _ = tasks.sleep(10s)
+    load_stack_03()
+
+    expect planner.wait_for_exit(2m) == 1
+    expect planner.stderr().starts_with("lash: the errors weren't mended")
+    grids = Planner.grids_seen()
+    expect grids.size == 3 and grids[1].ends_with(old_heights)
+    expect grids[2] == grids[1].replace(old_heights, new_heights)
+  })
+}
