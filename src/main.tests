@@ -630,3 +630,44 @@ test "a grid reopens with the heights as they are now, and then stops if it's le
     expect grids[2] == grids[1].replace(old_heights, new_heights)
   })
 }
+
+type Few = Int where 0 <= it <= 3
+type Opening = reopened | resumed | resumed_stale | damaged
+
+// The harm to avoid: a planner reads a height that isn't that of the stack above it.
+test "however a grid comes to open, each column has its stack's latest height" (
+  opening: Opening,
+  heights: [Few; 3],
+  swaps: [Few; 3],
+) with scenarios {
+  run_as_written()
+
+  // Stack 3 isn't listed. The planner has moved the columns, but not the old heights.
+  var stacks = [0, 1, 2, 3]
+  for at, other in swaps { stacks.swap(at, other) }
+  typed = "tier {stacks.map(stack => "{stack}").join(" ")}\n1 X . . .\n#top 9 9\n"
+  first_turn = match opening {
+    :reopened => Turn { typed, takes: 1m }
+    :resumed | :resumed_stale => Turn { typed, exit_code: 1 }
+    :damaged => Turn { typed: "" }
+  }
+
+  with_bay([first_turn, Turn { typed: "" }], () => {
+    planner = start_command("bay")
+    _ = tasks.sleep(10s)
+    write_file("bay/stacks.csv", "stack,height\n0,{heights[0]}\n1,{heights[1]}\n2,{heights[2]}\n")
+    expect planner.wait_for_exit(2m) == 1
+
+    if opening is :resumed_stale | :damaged { write_file("bay/pattern.txt", typed) }
+    match opening {
+      :reopened => {}
+      :resumed | :resumed_stale =>
+        _ = run_command("bay --resume {draft_named_in(planner.stderr())}")
+      :damaged => _ = run_command("bay")
+    }
+
+    expected = stacks.map(stack => "    {heights.get(stack) else 0}").join("")
+    expect Planner.grids_seen()[1].lines().filter(line => line.starts_with("#top"))
+      == ["#top{expected}"]
+  })
+}
