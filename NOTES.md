@@ -26,6 +26,7 @@
 7. Nobody's work is dropped without a word: not a saved rod, not a planner's edits, and not a pattern
    that someone else saved meanwhile.
 8. A backup or a damaged copy is never written for anyone to read whom pattern.txt shuts out.
+9. Refreshing the heights changes no cell, and no comment of the planner's.
 
 ## Other rules
 - Stacks are numbered 0 to 99 and tiers 1 to 99, as in a stowage position. Angles are 0 to 90.
@@ -34,6 +35,10 @@
 - The editor is the one in VISUAL, or else EDITOR.
 - A rod's code may be in lower case. A line that begins with `#` is a comment, and isn't saved.
   Comments that begin with `#!` or the word `#?` are lash's own, and it may replace them.
+- So is a line that's `#top` and one or more whole numbers. It shows 0 for an unlisted stack, and is
+  left as it is if the heading can't be read or names no stack. A bare `#top` is the planner's.
+- A grid that's closed with its errors untouched reopens only if the tables have since changed its
+  errors or its heights.
 - A grid needs a column for each of the bay's stacks, and a row for each loaded tier.
 - A rod above the load gets that error alone, whatever its angle. An unlisted stack counts as empty.
 - A saved rod that the stow has since left without a container is still shown, for the planner to

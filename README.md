@@ -30,6 +30,9 @@ Make tier 3 `L60 R60 L60 .`, and the pattern is saved and counted:
      4600 mm     3
        total     6
 
+Each time that the grid opens, its `#top` line gets the stacks' latest heights, in the order of the
+columns. Only a line that's `#top` and numbers alone is rewritten, and one that you delete stays gone.
+
 To cancel, empty the file. Closing it with its errors untouched also stops, but keeps your edits in a
 draft, which `--resume DRAFT` opens. `EDITOR=true out/main /tmp/bay-22` prints the count again.
 
@@ -82,6 +85,8 @@ These take the bay to be whatever was read from its two tables.
 - The count is that of the saved pattern. It has each rod once, under the length in the first row of
   the bridge's table that reaches it, with the lengths from the shortest up, and then the total.
 - The gang is never counted a rod shorter than 1000 mm.
+- Refreshing the heights adds or drops no line, and changes none but those that are `#top` and
+  numbers alone. Every grid is refreshed from the latest reading of the tables before it opens.
 - Comparing a resumed draft's pattern with the saved one finds exactly the cells that differ, of
   those that can be read.
 
@@ -91,6 +96,8 @@ These take the bay to be whatever was read from its two tables.
 - The permissions of the backup and the damaged copy.
 - Putting the text that the editor first opens together, and noticing a pattern that's damaged or
   cut short.
+- That a refreshed `#top` line has the right heights and nothing else, and that a byte order mark
+  at the start of the grid is kept.
 - The errors' wording and places, and that a reopened grid has all that was typed.
 - How a line of the count is written, and the exit codes.
 - Writing a draft and resuming it. That includes noticing that the saved pattern has changed since,

@@ -11,6 +11,7 @@ import ./approval { Approved }
 import ./bay { BadTable }
 import ./draft { differences, stale_stamp, stamp_of, was_begun_from, with_warning }
 import ./gang
+import ./heights { with_heights }
 import ./pattern { Pattern }
 import ./review { is_sound, review }
 import ./store
@@ -39,6 +40,12 @@ claim before store.save(folder, seen, _) {
 }
 
 claim before user.any_editor(_, _, _) { store.read_pattern returned _ }
+
+// Whatever the editor opens has been given the heights that were last read.
+claim before user.any_editor(shown, _, _) {
+  last store.read_bay returned latest
+    and any with_heights(_, bay) returned refreshed { bay == latest and refreshed == shown }
+}
 
 // A sound grid is never reopened.
 claim before user.any_editor(_, _, _) { not was_sound() }
@@ -134,9 +141,11 @@ fn edit_until_approved(folder: Path, take opening: Text, edit edits: Edits) -> A
     // The stow may have changed while the editor was open.
     bay = store.read_bay(folder)
     return review(bay, edited) catch marked {
+      reopening = with_heights(marked.text, bay)
+
       // Reopening the same errors would never end, if the editor doesn't wait for the planner.
-      if marked.text == shown { fail Stop.unmended(marked.errors) }
-      shown = marked.text
+      if reopening == shown { fail Stop.unmended(marked.errors) }
+      shown = reopening
       continue
     }
   }
@@ -182,7 +191,7 @@ fn edit_and_save(options: Options, edit draft: Draft) -> Approved {
     worksheet(bay, old_text)
   }
 
-  approved = edit_until_approved(folder, opening, edit draft.edits)
+  approved = edit_until_approved(folder, with_heights(opening, bay), edit draft.edits)
   saved = store.save(folder, seen, approved) catch io.Error { reason: :changed, .. } {
     fail Stop.overtaken
   }

@@ -1,6 +1,7 @@
 // The text that the editor first opens.
 import ./bay { Bay }
 import ./grid { hold_mark }
+import ./heights { heights_line }
 import ./pattern { Lashing, Pattern, Row, Stack, Tier, has_same_rods }
 import ./review { covers }
 
@@ -77,6 +78,5 @@ pub fn worksheet(bay: Bay, saved: Str?) -> Text {
   var pattern = Pattern.empty()
   if saved is some(text) { pattern = read_saved(text) else return as_damaged(text) }
   fitted = fit_to_bay(bay, pattern)
-  heights = grid.print_line("#top", fitted.stacks.map(stack => "{bay.height(stack)}"))
-  "{instructions}\n\n{grid.print(fitted)}{heights}\n"
+  "{instructions}\n\n{grid.print(fitted)}{heights_line(bay, fitted.stacks)}\n"
 }
