@@ -1,18 +1,7 @@
 # Notes
 
 ## Open questions about the spec
-1. **Can a container be cross-lashed?** The spec gives each cell one rod code, so here it can't. A
-   cell is one container, and no two containers share a casting. So the only ways to ask for two
-   rods on a casting are two codes in a cell, a tier with two rows or a stack with two columns, and
-   all three are refused. If a cell should take a left and a right rod, the grid has to change.
-2. **Does an eye overrule the loaded height?** The spec accepts a rod "exactly when" there's an eye
-   for it, but also allows none above the load. Here a rod has to pass both tests.
-3. **Can one eye take several rods?** The spec only asks that an eye reaches, so here it can.
-4. **Where does a rod's length come from?** The spec doesn't say. Here each row of the bridge's
-   table gives one, and if several rows reach a rod, the first of them counts.
-5. **Is a rod's direction fixed to the ship?** Here `L` and `R` are as the grid is drawn, and the eyes
-   don't limit them. So if stacks.csv is put in the opposite order, every rod keeps its letter, and
-   now reads as pulling the other way.
+None.
 
 ## Rules that must always hold
 1. A rod on a loaded container is accepted exactly when the bridge has an eye for its stack, tier
@@ -29,6 +18,12 @@
 9. Refreshing the heights changes no cell, and no comment of the planner's.
 
 ## Other rules
+- A cell holds one rod for now, so a container can't be cross-lashed. Two codes in a cell, a tier
+  with two rows and a stack with two columns are all refused.
+- A rod needs both an eye and a container.
+- One eye may take several rods.
+- A rod's length is that of the first row of bridge.csv that reaches it.
+- The eyes don't limit a rod's direction, and it keeps its letter if the columns change their order.
 - Stacks are numbered 0 to 99 and tiers 1 to 99, as in a stowage position. Angles are 0 to 90.
 - stacks.csv has to list at least one stack, and none twice. Both tables may have extra columns.
 - The tables are read again each time the editor closes, since the stow may have changed.

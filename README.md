@@ -11,8 +11,9 @@ errors under their rows. A sound pattern is saved, and its rods are counted by l
     EDITOR=vi out/main /tmp/bay-22
 
 Stacks go across and tiers go down, with tier 1 at the bottom. A cell is a dot for no rod, or the way
-the rod pulls (`L` or `R`) and its angle in whole degrees from the horizontal. Type these rods and
-close the editor, and it comes back with the `#!` lines added:
+the rod pulls (`L` or `R`) and its angle in whole degrees from the horizontal. `L` pulls to port and
+`R` to starboard, as in a bay plan seen from aft, whatever the order of the columns. Type these rods
+and close the editor, and it comes back with the `#!` lines added:
 
     tier   04   02   01   03
        4    .    .    .    .

@@ -9,9 +9,11 @@ found nothing more. No fault was found in the checking of rods against eyes and 
 
 Seven bugs were found and fixed, all around saving and drafts. The commits have each one's story.
 
-### For the owner to decide
+### What was left to the owner
 
-Each of these was tried, and left as it is. The first four are open questions in NOTES.md.
+Each of these was tried, and the table says what happened at the time. The owner has since settled
+the first four, which are now rules in NOTES.md and README.md. The cut length, the lost backup, the
+`#top` line and the backup's permissions have been mended. The other two stay as they are.
 
 | What was tried | What happens | The alternative |
 |---|---|---|

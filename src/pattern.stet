@@ -7,7 +7,8 @@ pub type Tier = Int where 1 <= it <= 99, "must be from 1 to 99"
 // Whole degrees up from the horizontal.
 pub type Angle = Int where 0 <= it <= 90, "must be from 0 to 90 degrees"
 
-// The way that a rod pulls, as the grid is drawn.
+// The way that a rod pulls, as in a bay plan seen from aft: left is to port, and right to
+// starboard.
 pub type Direction = left | right
 
 pub data Rod { direction: Direction, angle: Angle }

@@ -59,3 +59,10 @@ test "the worksheet reads back with exactly the saved rods" (
   shown = pattern_of(worksheet(sample_bay(), grid.print(saved)))
   expect Set.of(shown.lashings()) == Set.of(saved.lashings())
 }
+
+test "the grid says which way a rod pulls, and a rod keeps its letter when the columns turn round" {
+  bay = Bay.parse("stack,height\n01,1\n02,1", bridge_csv)
+  shown = worksheet(bay, "tier 2 1\n1 L30 R45\n")
+  expect shown.contains("\n# L pulls to port and R to starboard, as seen from aft")
+  expect shown.contains("tier   01   02\n   1  R45  L30\n")
+}
