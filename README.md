@@ -97,8 +97,7 @@ These take the bay to be whatever was read from its two tables.
 - The permissions of the backup and the damaged copy.
 - Putting the text that the editor first opens together, and noticing a pattern that's damaged or
   cut short.
-- That a refreshed `#top` line has the right heights and nothing else, and that a byte order mark
-  at the start of the grid is kept.
+- That a refreshed `#top` line has the right heights, and nothing else.
 - The errors' wording and places, and that a reopened grid has all that was typed.
 - How a line of the count is written, and the exit codes.
 - Writing a draft and resuming it. That includes noticing that the saved pattern has changed since,

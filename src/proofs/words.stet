@@ -38,14 +38,3 @@ pub proof fn add_line(text: [u8], line: [u8]) {
     add_line(text[end + 1..], line)
   }
 }
-
-pub proof fn joined_parts(pieces: [[u8]], separator: u8) {
-  require pieces.size > 0, every piece in pieces { not piece.has(separator) }
-  decreases pieces.size
-  claim pieces.join([separator]).parts(separator) == pieces
-
-  if pieces.size > 1 {
-    joined_parts(pieces[..pieces.size - 1], separator)
-    parts_join(pieces[..pieces.size - 1].join([separator]), separator, pieces[pieces.size - 1])
-  }
-}
