@@ -30,8 +30,9 @@ None.
 - The editor is the one in VISUAL, or else EDITOR.
 - A rod's code may be in lower case. A line that begins with `#` is a comment, and isn't saved.
   Comments that begin with `#!` or the word `#?` are lash's own, and it may replace them.
-- So is a line that's `#top` and one or more whole numbers. It shows 0 for an unlisted stack, and is
-  left as it is if the heading can't be read or names no stack. A bare `#top` is the planner's.
+- A line that's `#top` and one or more whole numbers is lash's own, and a bare `#top` is the
+  planner's. It shows 0 for an unlisted stack, and is left as it is if the heading can't be read or
+  names no stack.
 - A grid that's closed with its errors untouched reopens only if the tables have since changed its
   errors or its heights.
 - A grid needs a column for each of the bay's stacks, and a row for each loaded tier.

@@ -32,7 +32,7 @@ Make tier 3 `L60 R60 L60 .`, and the pattern is saved and counted:
        total     6
 
 Each time that the grid opens, its `#top` line gets the stacks' latest heights, in the order of the
-columns. Only a line that's `#top` and numbers alone is rewritten, and one that you delete stays gone.
+columns. Only a line that's `#top` and numbers alone is rewritten. A deleted one isn't put back.
 
 To cancel, empty the file. Closing it with its errors untouched also stops, but keeps your edits in a
 draft, which `--resume DRAFT` opens. `EDITOR=true out/main /tmp/bay-22` prints the count again.

@@ -34,3 +34,15 @@ sed 's/L79/R20/g' bay/pattern.txt > draft
 if EDITOR=true "$PROGRAM" bay --resume draft 2> err; then exit 1; fi
 test "$(grep -c 'L79 in that pattern, R20 in yours' "$(sed -n 's/.*add --resume //p' err)")" = 9900
 test ! -e bay/pattern.txt.bak
+
+# A pattern that has lost its last byte opens with fresh heights, and is mended.
+{ echo '#top 1'; printf %s "$(cat bay/pattern.txt)"; } > cut
+cp cut bay/pattern.txt
+cat > mend <<'END'
+grep -Eq '^#top( +99){100}$' "$1" && cat draft > "$1"
+END
+
+EDITOR='sh mend' "$PROGRAM" bay > out
+diff draft bay/pattern.txt
+cmp cut bay/pattern.txt.damaged
+test ! -e bay/pattern.txt.bak
