@@ -1,14 +1,16 @@
 # Notes
 
 ## Open questions about the spec
-None.
+- Which widths does a refreshed `#top` line follow, when a pair isn't typed as lash would print it?
+  lash doesn't lay a planner's grid out again, so for now it's the widths as typed: `L45/R45` and
+  `L45/L50` make a column 7 wide. Only cells with a `/` count, so a grid without pairs is as before.
 
 ## Rules that must always hold
 1. A rod on a loaded container is accepted exactly when the bridge has an eye for its stack, tier
    and angle.
 2. No saved pattern has a rod above its stack's loaded height.
-3. No corner casting gets two rods pulling the same way.
-4. A printed grid reads back as the same pattern, cell for cell.
+3. No container, and so no corner casting, gets two rods pulling the same way.
+4. A printed grid reads back as the same pattern, cell for cell, pairs included.
 5. Whatever pattern.txt held is safely copied before it's replaced, and a damaged file never takes
    the backup's place.
 6. The gang's count has every saved rod once, under its length, which is never below 1000 mm.
@@ -16,12 +18,22 @@ None.
    that someone else saved meanwhile.
 8. A backup or a damaged copy is never written for anyone to read whom pattern.txt shuts out.
 9. Refreshing the heights changes no cell, and no comment of the planner's.
+10. The sheet has every saved rod exactly once, with the length that it's counted under.
+11. No sheet is printed with a rod that can't be rigged in the present stow.
 
 ## Other rules
-- A cell holds one rod for now, so a container can't be cross-lashed. Two codes in a cell, a tier
-  with two rows and a stack with two columns are all refused.
+- A tier with two rows and a stack with two columns are refused.
+- Each rod of a pair is checked and counted by itself. Each that fails gets an error under its own
+  code, L first, even if the pair was typed with `X`.
+- Two rods that pull the same way get that error alone, with their codes in capitals and in the order
+  typed. `L45/`, `L45/.`, `L45R45`, `X45/R50` and three rods can't be read. A pattern.txt with any of
+  these is damaged.
+- A pair is printed as `X45` if its angles are equal, and else with L first, also in a stale draft's
+  differences. Respelling a pair changes no rod, but adding or removing half of one does.
+- When lash lays a grid out, each column is as wide as its widest cell, and at least 4. The `#top`
+  line follows those widths.
 - A rod needs both an eye and a container.
-- One eye may take several rods.
+- One eye may take several rods, even both of a pair.
 - A rod's length is that of the first row of bridge.csv that reaches it.
 - The eyes don't limit a rod's direction, and it keeps its letter if the columns change their order.
 - Stacks are numbered 0 to 99 and tiers 1 to 99, as in a stowage position. Angles are 0 to 90.
@@ -61,3 +73,7 @@ None.
 - None of a bay's files can be a symbolic link to a file outside its folder. A save is refused if the
   copy that it has to write is the same file as pattern.txt or a table. So is one whose damaged copy
   is the same file as the backup, even by a link to a file that isn't there yet.
+- The sheet needs no column or row for what was loaded after the save. A stack or tier that has gone
+  matters only if it had rods.
+- `--sheet` refuses `--resume` before it reads anything, and a bad table before it looks at
+  pattern.txt. It never uses the backup, and doesn't wait for a planner who is editing or saving.
