@@ -1,6 +1,6 @@
 // Decides whether a pattern can be rigged in a bay.
 import ./bay { Bay }
-import ./pattern { Angle, Lashing, Pattern, Stack, Tier }
+import ./pattern { Angle, Cell, Lashing, Pattern, Rod, Stack, Tier }
 
 pub type Breach = above_load | no_eye
 pub data Fault { lashing: Lashing, breach: Breach }
@@ -20,9 +20,11 @@ pub spec fn has_eye(bay: Bay, stack: Stack, tier: Tier, angle: Angle) -> Bool {
 pub spec fn can_be_rigged(bay: Bay, pattern: Pattern) -> Bool {
   every row in pattern.rows {
     every column, cell in row.cells {
-      if cell is some(rod) {
-        has_container(bay, pattern.stacks[column], row.tier)
-          and has_eye(bay, pattern.stacks[column], row.tier, rod.angle)
+      every rod: Rod {
+        if cell.has(rod) {
+          has_container(bay, pattern.stacks[column], row.tier)
+            and has_eye(bay, pattern.stacks[column], row.tier, rod.angle)
+        }
       }
     }
   }
@@ -64,7 +66,7 @@ pub fn approve(bay: Bay, pattern: Pattern) -> Approved {
 
 // The harm to avoid, from the gang's side: nobody is sent to hook a rod onto thin air.
 pub proof fn no_rod_hangs_free(approved: Approved, stack: Stack, tier: Tier) {
-  claim if approved.pattern.rod_at(stack, tier) is not none {
+  claim if approved.pattern.cell_at(stack, tier) != Cell {} {
     approved.bay.loads.any(load => load.stack == stack)
       and every load in approved.bay.loads { load.stack != stack or tier <= load.height }
   }

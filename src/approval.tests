@@ -1,5 +1,5 @@
 import ./bay { Load, Reach }
-import ./pattern { Direction, Rod, Row }
+import ./pattern { Direction, Row }
 import ./samples { pattern_of, sample_bay }
 
 fn faults_in(bay: Bay, pattern: Pattern) -> List<(Stack, Tier, Breach)> {
@@ -49,7 +49,8 @@ test "matches a model that lists every angle an eye reaches" (
     for tier in 1..=3 {
       for angle in 1..=3 {
         var pattern = Pattern([stack])
-        pattern.add_row(Row { tier, cells: [Rod { direction, angle }] })
+        cell = if direction is :left { Cell { left: angle } } else { Cell { right: angle } }
+        pattern.add_row(Row { tier, cells: [cell] })
         is_loaded = stack < 3 and tier <= heights[stack - 1]
         expect faults_in(bay, pattern).is_empty()
           == (is_loaded and reachable.has(Spot { stack, tier, angle }))

@@ -25,8 +25,8 @@ pub fn differences(saved: Str?, drafted: Pattern) -> List<Text> {
   text = saved else return []
   pattern = read_saved(text) else return ["it's damaged, so its cells can't be compared"]
   differing_cells(pattern, drafted).map(((stack, tier)) => {
-    theirs = cell_code(pattern.rod_at(stack, tier))
-    yours = cell_code(drafted.rod_at(stack, tier))
+    theirs = cell_code(pattern.cell_at(stack, tier))
+    yours = cell_code(drafted.cell_at(stack, tier))
     "stack {stack_name(stack)}, tier {tier}: {theirs} in that pattern, {yours} in yours"
   })
 }

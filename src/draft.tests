@@ -1,4 +1,4 @@
-import ./pattern { Rod }
+import ./pattern { Cell }
 import ./samples { pattern_of }
 
 const saved: Str = "tier 2 1\n2 L70 .\n1 . R45\n"
@@ -17,6 +17,16 @@ test "rods that were added, changed or taken off all differ, wherever their colu
   ]
 
   expect differences("tier 0 99\n99 L1 L2\n1 L3 L4\n", pattern_of("tier")).size == 4
+}
+
+test "half a pair is a difference, and another spelling isn't" {
+  pairs = "tier 1 2 3 4\n1 L45/R45 r50/l40 X30 L30\n"
+  expect differences(pairs, pattern_of("tier 1 2 3 4\n1 x45 L40/R50 R30/L30 L30")) == []
+  expect differences(pairs, pattern_of("tier 1 2 3 4\n1 L45 L50/R40 X30 R30/L30")) == [
+    "stack 01, tier 1: X45 in that pattern, L45 in yours",
+    "stack 02, tier 1: L40/R50 in that pattern, L50/R40 in yours",
+    "stack 04, tier 1: L30 in that pattern, X30 in yours",
+  ]
 }
 
 test "there's no warning if nothing would be undone" {
@@ -56,16 +66,16 @@ fn grid_of(codes: [Text]) -> Text {
 
 // The harm to avoid: a draft undoes a newer pattern, and its planner was never asked.
 test "a draft that differs is held back, even where a typo hides the difference" (
-  cells: [Rod?; 4],
+  cells: [Cell; 4],
   changed: Place,
-  drafted: Rod?,
+  drafted: Cell,
   mistyped: Place,
 ) {
   if drafted == cells[changed] { return }
   theirs = cells.map(cell_code)
   var mine = copy theirs
   mine[changed] = cell_code(drafted)
-  mine[mistyped].add(each("", "x", " .", "\n"))
+  mine[mistyped].add(each("", "x", " .", "\n", "/", "/L45"))
 
   expect with_warning(grid_of(mine), grid_of(theirs)).contains("\n?? ")
 }

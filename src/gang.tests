@@ -12,6 +12,11 @@ test "a rod that two eyes reach is counted once, by the first" {
   expect report_on("tier 2\n2 R55") == "  length  rods\n 4600 mm     1\n   total     1\n"
 }
 
+test "each rod of a pair is counted under its own length, and one eye may take both" {
+  expect report_on("tier 2 1\n2 L50/R65 .\n1 X30 .")
+    == "  length  rods\n 2400 mm     2\n 4600 mm     1\n 5100 mm     1\n   total     4\n"
+}
+
 test "a pattern with no rods has only a total" {
   expect report_on("tier 2 1\n1 . .") == "  length  rods\n   total     0\n"
 }

@@ -2,10 +2,10 @@
 //
 //     tier   02   01
 //        2  L55    .
-//        1  L30  R30
+//        1  X30  R30
 part proofs/grid_lines
 
-import ./pattern { Angle, Direction, Pattern, Rod, Row, Stack, Tier }
+import ./pattern { Angle, Cell, Direction, Pattern, Rod, Row, Stack, Tier }
 import ./proofs/words { add_line, is_plain, is_whole_lines, is_word, padded_word, words_join }
 
 const heading: Str = "tier"
@@ -28,11 +28,23 @@ pub data Reading {
 
 // What it means for text to spell a pattern. The printer and the parser are each proved against
 // these, and share no code.
-spec fn spells_cell(word: [u8], cell: Rod?) -> Bool {
-  rod = cell else return word == "."
-  word.size > 0
-    and (if rod.direction is :left { word[0] is 'L' | 'l' } else { word[0] is 'R' | 'r' })
-    and word[1..].parse_digits(10) == some(rod.angle)
+spec fn spells_angle(word: [u8], letters: [u8], angle: Angle) -> Bool {
+  word.size > 0 and letters.has(word[0]) and word[1..].parse_digits(10) == some(angle)
+}
+
+spec fn spells_pair(word: [u8], left: Angle, right: Angle) -> Bool {
+  (first, some(second)) = word.cut('/') else return left == right and spells_angle(word, "Xx", left)
+  (spells_angle(first, "Ll", left) and spells_angle(second, "Rr", right))
+    or (spells_angle(first, "Rr", right) and spells_angle(second, "Ll", left))
+}
+
+spec fn spells_cell(word: [u8], cell: Cell) -> Bool {
+  match (cell.left, cell.right) {
+    (none, none) => word == "."
+    (some(left), none) => spells_angle(word, "Ll", left)
+    (none, some(right)) => spells_angle(word, "Rr", right)
+    (some(left), some(right)) => spells_pair(word, left, right)
+  }
 }
 
 spec fn spells_row(words: [[u8]], row: Row) -> Bool {
@@ -72,7 +84,8 @@ pub fn stack_name(stack: Stack) -> Text {
 }
 
 pub fn rod_code(rod: Rod) -> Text {
-  claim is_word(result) and spells_cell(result, rod)
+  claim is_word(result)
+    and spells_angle(result, if rod.direction is :left { "Ll" } else { "Rr" }, rod.angle)
   claim result[0] is 'L' | 'R'
 
   match rod.direction {
@@ -81,10 +94,15 @@ pub fn rod_code(rod: Rod) -> Text {
   }
 }
 
-pub fn cell_code(cell: Rod?) -> Text {
+pub fn cell_code(cell: Cell) -> Text {
   claim is_word(result) and spells_cell(result, cell)
 
-  if cell is some(rod) { rod_code(rod) } else { no_rod }
+  match (cell.left, cell.right) {
+    (none, none) => no_rod
+    (some(left), none) => "L{left}"
+    (none, some(right)) => "R{right}"
+    (some(left), some(right)) => if left == right { "X{left}" } else { "L{left}/R{right}" }
+  }
 }
 
 // Lines the words up with the grid's columns.
@@ -155,15 +173,49 @@ fn parse_direction(letter: u8) -> Direction? {
   }
 }
 
+// The angle comes after the code's letter.
+fn parse_angle(code: Str) -> Angle? { Angle.of(try code.bytes[1..].parse_digits(10)) }
+
 fn parse_rod(code: Str) -> Rod? {
-  claim every cell: Rod? {
-    if spells_cell(code, cell) { result == cell }
+  direction = try parse_direction(try code.bytes.first())
+  Rod { direction, angle: try parse_angle(code) }
+}
+
+// The two rods may pull the same way.
+fn parse_two_rods(code: Str) -> (Rod, Rod)? {
+  (first, second) = code.cut('/')
+  (try parse_rod(first), try parse_rod(try second))
+}
+
+fn parse_cell(code: Str) -> Cell? {
+  claim every cell: Cell { spells_cell(code, cell) == (result == some(cell)) }
+
+  if code == no_rod { return Cell {} }
+  if parse_two_rods(code) is some((first, second)) {
+    return match (first.direction, second.direction) {
+      (:left, :right) => Cell { left: first.angle, right: second.angle }
+      (:right, :left) => Cell { left: second.angle, right: first.angle }
+      (:left, :left) | (:right, :right) => none
+    }
   }
 
-  claim if result is not none { spells_cell(code, result) }
+  letter = try code.bytes.first()
+  angle = try parse_angle(code)
+  if letter is 'X' | 'x' { return Cell { left: angle, right: angle } }
+  match try parse_direction(letter) {
+    :left => Cell { left: angle }
+    :right => Cell { right: angle }
+  }
+}
 
-  direction = try parse_direction(try code.bytes.first())
-  Rod { direction, angle: try Angle.of(try code.bytes[1..].parse_digits(10)) }
+fn describe_bad_cell(stack: Stack, tier: Tier, code: Str) -> Text {
+  if parse_two_rods(code) is some((first, second)) {
+    codes = "{rod_code(first)}/{rod_code(second)}"
+    return "stack {stack_name(stack)}, tier {tier}, {codes}: two rods pull the same way"
+  }
+
+  forms = "a dot or one rod, from L0 to L90 or R0 to R90, or a pair such as L45/R50 or X45"
+  "stack {stack_name(stack)}: \"{code}\" should be {forms}"
 }
 
 fn parse_stack(word: Str) -> Stack? { Stack.of(try word.parse_digits(10)) }
@@ -236,7 +288,8 @@ fn Reading.read_row(edit self, line: Size, label: Str, codes: [Str]) {
   }
 
   tier = parse_tier(label) else return @note(line, "\"{label}\" isn't a tier's number")
-  @pattern.add_row(Row { tier, cells: codes.map(parse_rod) }) catch problem {
+  cells = codes.map(code => parse_cell(code) else Cell {})
+  @pattern.add_row(Row { tier, cells }) catch problem {
     return @note(line, match problem {
       :repeated_tier => "tier {tier} already has a row, and its castings can't take more rods"
       :wrong_width => "expected {@pattern.stacks.size.with_noun("cell", "cells")}, one for each stack, but found {codes.size}"
@@ -245,9 +298,8 @@ fn Reading.read_row(edit self, line: Size, label: Str, codes: [Str]) {
 
   @tier_lines[tier] = line
   for column, code in codes {
-    if code == no_rod or parse_rod(code) is not none { continue }
-    stack = stack_name(@pattern.stacks[column])
-    @note(line, "stack {stack}: \"{code}\" should be a dot or one rod, from L0 to L90 or R0 to R90")
+    if parse_cell(code) is not none { continue }
+    @note(line, describe_bad_cell(@pattern.stacks[column], tier, code))
   }
 }
 
@@ -323,6 +375,6 @@ pub proof fn no_typed_rod_is_lost(text: Str, pattern: Pattern, line: Size, colum
       and words[0].parse_digits(10) is some(tier)
       and 0 <= stack <= 99
       and 1 <= tier <= 99
-      and spells_cell(words[column], pattern.rod_at(stack, tier))
+      and spells_cell(words[column], pattern.cell_at(stack, tier))
   }
 }

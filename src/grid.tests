@@ -13,8 +13,8 @@ fn mistakes_in(text: Str) -> List<Text> {
 test "a grid is read by stack and tier, and printed in columns" {
   reading = parse(sample)
   expect reading.mistakes == []
-  expect reading.pattern.rod_at(11, 10) == Rod { direction: :right, angle: 90 }
-  expect reading.pattern.rod_at(2, 1) == Rod { direction: :left, angle: 0 }
+  expect reading.pattern.cell_at(11, 10) == Cell { right: 90 }
+  expect reading.pattern.cell_at(2, 1) == Cell { left: 0 }
   expect reading.pattern.lashings().size == 3
   expect print(reading.pattern) == sample
 }
@@ -33,7 +33,7 @@ test "a printed grid reads back as the same pattern" (stacks: List<Stack>, rows:
   for row in rows {
     if pattern.has_tier(row.tier) { continue }
     var cells = copy row.cells.first_items(pattern.stacks.size)
-    cells.grow_to(pattern.stacks.size, none)
+    cells.grow_to(pattern.stacks.size, Cell {})
     pattern.add_row(Row { tier: row.tier, cells })
   }
 
@@ -42,10 +42,28 @@ test "a printed grid reads back as the same pattern" (stacks: List<Stack>, rows:
   expect reading.pattern == pattern
 }
 
-test "a cell holds a dot or one rod" {
-  code = each("L", "45", "X45", "L91", "L-5", "L+5", "L4.5", "..", "L30L45", "L30+L45", "é5", "Lé")
-  expect mistakes_in("tier 1 2\n1 . {code}")
-    == ["1: stack 02: \"{code}\" should be a dot or one rod, from L0 to L90 or R0 to R90"]
+test "a pair is read in either order and either case, and printed one way" {
+  expect parse_cell(each("L45/R50", "R50/L45", "l45/R50", "r050/l45"))
+    == Cell { left: 45, right: 50 }
+  expect parse_cell(each("X45", "x45", "L45/R45", "r45/l45")) == Cell { left: 45, right: 45 }
+  expect cell_code(Cell { left: 50, right: 5 }) == "L50/R5"
+  expect cell_code(Cell { left: 45, right: 45 }) == "X45"
+}
+
+test "a cell holds a dot, one rod or a pair" {
+  rods = ["L", "45", "Y45", "L91", "L-5", "L+5", "L4.5", "..", "L30L45", "L30+L45", "é5", "Lé"]
+  crosses = ["X", "X91", "X45/R50", "L45/X50", "X45/X45"]
+  pairs = ["/", "L45/", "/R45", "L45/.", "./.", "L45R45", "L45//R45", "L45/R91", "L45/L91"]
+  code = each(rods[..] + crosses[..] + pairs[..] + ["L45/R45/L50", "L45/L50/R45", "L45/R45/"])
+  expect mistakes_in("tier 1 2\n1 . {code}") == [
+    "1: stack 02: \"{code}\" should be a dot or one rod, from L0 to L90 or R0 to R90, or a pair such as L45/R50 or X45",
+  ]
+}
+
+test "two rods can't pull the same way" {
+  code = each("L45/L50", "L45/L45", "R50/R45", "r45/R45")
+  expect mistakes_in("tier 4\n2 {code}")
+    == ["1: stack 04, tier 2, {code.upper_ascii()}: two rods pull the same way"]
 }
 
 test "every bad row is reported" {

@@ -1,4 +1,4 @@
-// A bay's lashing pattern: which rod, if any, holds each container.
+// A bay's lashing pattern: which rods, if any, hold each container.
 
 // Stacks and tiers have two digits, as they do in a stowage position (ISO 9711).
 pub type Stack = Int where 0 <= it <= 99, "must be from 0 to 99"
@@ -13,14 +13,21 @@ pub type Direction = left | right
 
 pub data Rod { direction: Direction, angle: Angle }
 
+// A container's rods: the angle of the one that pulls each way, if it has one.
+pub data Cell { left: Angle? = none, right: Angle? = none }
+
+pub spec fn Cell.has(self, rod: Rod) -> Bool {
+  (if rod.direction is :left { @left } else { @right }) == some(rod.angle)
+}
+
 // A tier's cells, with one for each of the pattern's stacks.
-pub data Row { tier: Tier, cells: List<Rod?> }
+pub data Row { tier: Tier, cells: List<Cell> }
 
 // A rod, and the container that it holds.
 pub data Lashing { stack: Stack, tier: Tier, rod: Rod }
 
-// No stack has two columns, no tier has two rows, and a cell has room for one rod. That's what
-// keeps a second rod off a corner casting.
+// No stack has two columns, no tier has two rows, and a cell has room for one rod each way.
+// That's what keeps a second rod off a corner casting.
 pub type Pattern { pub readonly stacks: List<Stack>, pub readonly rows: List<Row> }
   claim every j in 0..@stacks.size {
     every i in 0..j { @stacks[i] != @stacks[j] }
@@ -64,27 +71,30 @@ pub fn Pattern.add_row(edit self, take row: Row) {
   @rows.push(row)
 }
 
-// Returns none if the cell is empty, or the pattern has no such cell.
-pub fn Pattern.rod_at(self, stack: Stack, tier: Tier) -> Rod? {
+// A cell that the pattern doesn't have is empty.
+pub fn Pattern.cell_at(self, stack: Stack, tier: Tier) -> Cell {
   claim every row in @rows {
     every column, cell in row.cells {
       if row.tier == tier and @stacks[column] == stack { result == cell }
     }
   }
 
-  claim if result is not none { @stacks.has(stack) and @has_tier(tier) }
+  claim if result != Cell {} { @stacks.has(stack) and @has_tier(tier) }
 
-  row = try @rows.first_where(row => row.tier == tier)
-  row.cells[try @stacks.find(stack)]
+  row = @rows.first_where(row => row.tier == tier) else return Cell {}
+  column = @stacks.find(stack) else return Cell {}
+  row.cells[column]
 }
 
-// Lists the rods in the order that they're read in the grid.
+// Lists the rods in the order that they're read in the grid, with the left one of a pair first.
 pub fn Pattern.lashings(self) -> List<Lashing> {
   // The list has every rod in the pattern, and nothing else.
   claim every row in @rows {
     every column, cell in row.cells {
-      if cell is some(rod) {
-        result.has(Lashing { stack: @stacks[column], tier: row.tier, rod })
+      every rod: Rod {
+        if cell.has(rod) {
+          result.has(Lashing { stack: @stacks[column], tier: row.tier, rod })
+        }
       }
     }
   }
@@ -92,12 +102,12 @@ pub fn Pattern.lashings(self) -> List<Lashing> {
   claim every lashing in result {
     any row in @rows {
       any column, cell in row.cells {
-        row.tier == lashing.tier and @stacks[column] == lashing.stack and cell == some(lashing.rod)
+        row.tier == lashing.tier and @stacks[column] == lashing.stack and cell.has(lashing.rod)
       }
     }
   }
 
-  claim has_one_rod_per_container(result)
+  claim has_one_rod_each_way(result)
 
   var lashings = List<Lashing>()
   for at, row in @rows {
@@ -106,8 +116,13 @@ pub fn Pattern.lashings(self) -> List<Lashing> {
     }
 
     for column, cell in row.cells {
-      if cell is some(rod) {
-        lashings.push(Lashing { stack: @stacks[column], tier: row.tier, rod })
+      (stack, tier) = (@stacks[column], row.tier)
+      if cell.left is some(angle) {
+        lashings.push(Lashing { stack, tier, rod: Rod { direction: :left, angle } })
+      }
+
+      if cell.right is some(angle) {
+        lashings.push(Lashing { stack, tier, rod: Rod { direction: :right, angle } })
       }
     }
   }
@@ -115,25 +130,27 @@ pub fn Pattern.lashings(self) -> List<Lashing> {
   lashings
 }
 
-// Every container has the same rod in both, or has none, however their grids are laid out.
+// Every container has the same rods in both, however their grids are laid out.
 pub spec fn has_same_rods(first: Pattern, second: Pattern) -> Bool {
   every stack: Stack {
-    every tier: Tier { first.rod_at(stack, tier) == second.rod_at(stack, tier) }
+    every tier: Tier { first.cell_at(stack, tier) == second.cell_at(stack, tier) }
   }
 }
 
-// No two rods hold the same container, so no two share a corner casting.
-pub spec fn has_one_rod_per_container(lashings: [Lashing]) -> Bool {
+// No two rods pull the same container the same way, so no corner casting gets two that do.
+pub spec fn has_one_rod_each_way(lashings: [Lashing]) -> Bool {
   every j in 0..lashings.size {
     every i in 0..j {
-      lashings[i].stack != lashings[j].stack or lashings[i].tier != lashings[j].tier
+      lashings[i].stack != lashings[j].stack
+        or lashings[i].tier != lashings[j].tier
+        or lashings[i].rod.direction != lashings[j].rod.direction
     }
   }
 }
 
 pub spec fn differs(first: Pattern, second: Pattern, stack: Stack, tier: Tier) -> Bool {
   opaque
-  first.rod_at(stack, tier) != second.rod_at(stack, tier)
+  first.cell_at(stack, tier) != second.cell_at(stack, tier)
 }
 
 pub fn differing_cells(first: Pattern, second: Pattern) -> List<(Stack, Tier)> {
@@ -147,7 +164,7 @@ pub fn differing_cells(first: Pattern, second: Pattern) -> List<(Stack, Tier)> {
         cells.has(cell) == (is_done and differs(first, second, cell.0, cell.1))
       }
 
-      if first.rod_at(stack, tier) != second.rod_at(stack, tier) { cells.push((stack, tier)) }
+      if first.cell_at(stack, tier) != second.cell_at(stack, tier) { cells.push((stack, tier)) }
     }
   }
 

@@ -31,13 +31,29 @@ test "each error goes under its row, in place of the old ones" {
     #! stack 02, tier 2, L49: no eye reaches it at 49 degrees (eye A reaches 50 to 60, eye B reaches 55 to 70)
     #! stack 01, tier 2, R55: the stack is only loaded to tier 1
     1 X R46
-    #! stack 02: "X" should be a dot or one rod, from L0 to L90 or R0 to R90
+    #! stack 02: "X" should be a dot or one rod, from L0 to L90 or R0 to R90, or a pair such as L45/R50 or X45
     #! stack 01, tier 1, R46: no eye reaches it at 46 degrees (eye C reaches 30 to 45)
 
     """
 
   expect marked_in(sample_bay(), text).text == expected
   expect marked_in(sample_bay(), expected).text == expected
+}
+
+test "each rod of a pair that fails has its own error, with the left one first" {
+  expect errors_in("tier 2 1\n3 X75 .\n2 . r55/l50\n1 L30/R46 X45") == [
+    "stack 02, tier 3, L75: no eye reaches it",
+    "stack 02, tier 3, R75: no eye reaches it",
+    "stack 01, tier 2, L50: the stack is only loaded to tier 1",
+    "stack 01, tier 2, R55: the stack is only loaded to tier 1",
+    "stack 02, tier 1, R46: no eye reaches it at 46 degrees (eye A reaches 30 to 45)",
+  ]
+}
+
+test "two rods that pull the same way get one error, whether or not they reach" {
+  code = each("L50/L55", "L10/L89")
+  expect errors_in("tier 2 1\n3 . .\n2 {code} .\n1 . .")
+    == ["stack 02, tier 2, {code}: two rods pull the same way"]
 }
 
 test "a bad cell or a second rod is enough to refuse a grid whose other rods reach" {

@@ -2,7 +2,7 @@ import file_details
 import system { FakeDisk }
 import unix
 import ./approval { approve }
-import ./pattern { Pattern, Rod, Row, Tier }
+import ./pattern { Cell, Pattern, Row, Tier }
 import ./review { review }
 import ./samples { bridge_csv, pattern_of }
 import ./worksheet { worksheet }
@@ -70,6 +70,15 @@ test "saving the same pattern again keeps the earlier backup" {
   expect holds(current, backup: older)
 }
 
+test "respelling a pair changes no rod, but adding or removing half of one does" {
+  crossed = "tier   02\n   1  X35\n"
+  expect save_now("tier 2\n1 R35/L35") == :replaced
+  expect save_now(each("tier 2\n1 x35", "tier 2\n1 L35/R35")) == :unchanged
+  expect holds(crossed, backup: current)
+  expect save_now(current) == :replaced
+  expect holds(current, backup: crossed)
+}
+
 test "someone else's save is kept, and so is their backup" {
   seen = Snapshot { bytes: each(none, some(copy older.bytes)) }
   expect save_now(newer) == :replaced
@@ -81,7 +90,7 @@ type Place = Int where 0 <= it <= 2
 
 // The harm to avoid: the gang is counted other rods than were saved, and nobody is told.
 test "no part of a saved file passes for another pattern" (
-  rods: [Rod?; 6],
+  cells: [Cell; 6],
   swaps: List<(Place, Place)>,
 ) {
   eyes = ["1,1", "1,2", "1,3", "2,1", "2,2", "2,3"].map(place => "\nA,{place},0,90,2400").join("")
@@ -91,7 +100,7 @@ test "no part of a saved file passes for another pattern" (
   var tiers: List<Tier> = [3, 2, 1], typed = Pattern([2, 1])
   for (first, second) in swaps { tiers.swap(first, second) }
   for tier in tiers {
-    typed.add_row(Row { tier, cells: copy rods[2 * tier - 2..2 * tier] })
+    typed.add_row(Row { tier, cells: copy cells[2 * tier - 2..2 * tier] })
   }
 
   _ = save("bay", read_pattern("bay"), approve(bay, typed))

@@ -42,15 +42,15 @@ pub fn fit_to_bay(bay: Bay, saved: Pattern) -> Pattern {
     invariant fitted.stacks == stacks and fitted.rows.size == top_tier + 1 - tier
     invariant every at, row in fitted.rows {
       row.tier == top_tier - at
-        and every column, cell in row.cells { cell == saved.rod_at(stacks[column], row.tier) }
+        and every column, cell in row.cells { cell == saved.cell_at(stacks[column], row.tier) }
     }
 
-    row = Row { tier, cells: stacks.map(stack => saved.rod_at(stack, tier)) }
+    row = Row { tier, cells: stacks.map(stack => saved.cell_at(stack, tier)) }
     fitted.add_row(row) catch _ { panic("each tier has one row, of the grid's width") }
   }
 
   prove every stack: Stack {
-    every tier: Tier { fitted.rod_at(stack, tier) == saved.rod_at(stack, tier) }
+    every tier: Tier { fitted.cell_at(stack, tier) == saved.cell_at(stack, tier) }
   } by {
     prove if tier <= top_tier { fitted.rows[top_tier - tier].tier == tier }
   }

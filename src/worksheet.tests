@@ -1,4 +1,4 @@
-import ./pattern { Rod, Stack, Tier }
+import ./pattern { Cell, Stack, Tier }
 import ./samples { bridge_csv, pattern_of, sample_bay }
 
 fn below_instructions(bay: Bay, saved: Str?) -> Text {
@@ -34,7 +34,14 @@ test "a saved pattern follows the stow, but keeps the rods that are now outside 
 }
 
 test "a damaged pattern is shown as it is" {
-  damaged = each("tier 2 1\n1 L30 L3O\n", "1 L30 L30\n", "tier 2 1\n2 L55 .\n", "")
+  damaged = each(
+    "tier 2 1\n1 L30 L3O\n",
+    "1 L30 L30\n",
+    "tier 2 1\n2 L55 .\n",
+    "",
+    "tier 2\n1 L30/L45\n",
+    "tier 2\n1 L30/\n",
+  )
   shown = "{damaged}{damage_notice}\n"
   expect below_instructions(sample_bay(), damaged) == shown
   expect below_instructions(sample_bay(), "\u{feff}{damaged}") == shown
@@ -42,18 +49,18 @@ test "a damaged pattern is shown as it is" {
 
 test "the worksheet reads back with exactly the saved rods" (
   stacks: List<Stack>,
-  rods: List<(Tier, u8, Rod)>,
+  filled: List<(Tier, u8, Cell)>,
 ) {
   var saved = Pattern(Set.of(stacks).keys())
-  for (tier, column, rod) in rods {
+  for (tier, column, cell) in filled {
     if saved.has_tier(tier) { continue }
-    cells = List.filled_by(saved.stacks.size, at => if at == column { some(rod) } else { none })
+    cells = List.filled_by(saved.stacks.size, at => if at == column { cell } else { Cell {} })
     saved.add_row(Row { tier, cells })
   }
 
   // A whole file has a row for tier 1.
   if not saved.has_tier(1) {
-    saved.add_row(Row { tier: 1, cells: saved.stacks.map(_ => none) })
+    saved.add_row(Row { tier: 1, cells: saved.stacks.map(_ => Cell {}) })
   }
 
   shown = pattern_of(worksheet(sample_bay(), grid.print(saved)))
