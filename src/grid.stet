@@ -1,8 +1,8 @@
 // A pattern as text, with stacks across and tiers down:
 //
-//     tier   02   01
-//        2  L55    .
-//        1  X30  R30
+//     tier      02   01
+//        2 L55/R60    .
+//        1     X30  R30
 part proofs/grid_lines
 
 import ./pattern { Angle, Cell, Direction, Pattern, Rod, Row, Stack, Tier }
@@ -10,7 +10,7 @@ import ./proofs/words { add_line, is_plain, is_whole_lines, is_word, padded_word
 
 const heading: Str = "tier"
 const no_rod: Str = "."
-const column_width = 4
+const least_width = 4
 
 // Begins a line that the planner has to delete, to confirm that the saved pattern may be replaced.
 pub const hold_mark: Str = "??"
@@ -22,6 +22,7 @@ pub data Mistake { line: Size, message: Text }
 pub data Reading {
   pattern: Pattern,
   heading_line: Size,
+  widths: List<Size>,  // of the columns, with their pairs as they were typed
   tier_lines: Map<Tier, Size> = Map(),
   mistakes: List<Mistake> = [],
 }
@@ -105,22 +106,33 @@ pub fn cell_code(cell: Cell) -> Text {
   }
 }
 
+pub fn column_widths(pattern: Pattern) -> List<Size> {
+  var widths = List<Size>.filled(pattern.stacks.size, least_width)
+  for row in pattern.rows {
+    for column, cell in row.cells { widths[column] = max(widths[column], cell_code(cell).size) }
+  }
+
+  widths
+}
+
 // Lines the words up with the grid's columns.
-pub fn print_line(label: Str, words: [Text]) -> Text {
+pub fn print_line(label: Str, words: [Text], widths: [Size]) -> Text {
+  require widths.size == words.size
+
   spec are_words = is_word(label) and every word in words { is_word(word) }
   claim if are_words {
     is_plain(result) and result.bytes.word_list() == [label] + words
   }
 
-  var line = label.pad_start(column_width)
+  var line = label.pad_start(least_width)
   prove if are_words { is_plain(line) and line.bytes.word_list() == [label] }
 
-  for word in words {
-    padded = word.pad_start(column_width)
+  for column, word in words {
+    padded = word.pad_start(widths[column])
 
     // Padding adds no word.
     prove if are_words { is_plain(padded) and padded.bytes.word_list() == [word] } by {
-      padded_word(word, column_width)  // It only puts spaces in front.
+      padded_word(word, widths[column])  // It only puts spaces in front.
     }
 
     // The space keeps this word apart from the one before it.
@@ -131,22 +143,23 @@ pub fn print_line(label: Str, words: [Text]) -> Text {
   line
 }
 
-fn print_heading(stacks: [Stack]) -> Text {
+fn print_heading(stacks: [Stack], widths: [Size]) -> Text {
   claim is_plain(result) and spells_heading(result.bytes.word_list(), stacks)
 
-  print_line(heading, stacks.map(stack_name))
+  print_line(heading, stacks.map(stack_name), widths)
 }
 
-fn print_row(row: Row) -> Text {
+fn print_row(row: Row, widths: [Size]) -> Text {
   claim is_plain(result) and spells_row(result.bytes.word_list(), row)
 
-  print_line("{row.tier}", row.cells.map(cell_code))
+  print_line("{row.tier}", row.cells.map(cell_code), widths)
 }
 
 pub fn print(pattern: Pattern) -> Text {
   claim spells(result.lines(), pattern.stacks, pattern.rows)
 
-  first_line = print_heading(pattern.stacks)
+  widths = column_widths(pattern)
+  first_line = print_heading(pattern.stacks, widths)
   var text = "{first_line}\n"
   for at, row in pattern.rows {
     // The text ends with a line break, and doesn't begin with a byte order mark.
@@ -155,7 +168,7 @@ pub fn print(pattern: Pattern) -> Text {
       and is_plain(text.bytes.line_list()[0])
     invariant spells(text.bytes.line_list(), pattern.stacks, pattern.rows[..at])
 
-    line = print_row(row)
+    line = print_row(row, widths)
 
     // A row has no line break in it, so it adds exactly one line.
     proof add_line(text, line)
@@ -298,6 +311,7 @@ fn Reading.read_row(edit self, line: Size, label: Str, codes: [Str]) {
 
   @tier_lines[tier] = line
   for column, code in codes {
+    if code.has('/') { @widths[column] = max(@widths[column], code.char_count()) }
     if parse_cell(code) is not none { continue }
     @note(line, describe_bad_cell(@pattern.stacks[column], tier, code))
   }
@@ -322,7 +336,8 @@ pub fn parse(text: Str) -> Reading {
 
   proof filter_none(all[..heading_line], is_grid_line)
   proof one_more_line(all, heading_line)
-  var reading = Reading { pattern: parse_heading(heading_line, lines[heading_line]), heading_line }
+  headed = parse_heading(heading_line, lines[heading_line])
+  var reading = Reading { pattern: headed, heading_line, widths: column_widths(headed) }
   for line in heading_line + 1..lines.size {
     invariant if reading.mistakes.is_empty() {
       spells(grid_lines(all[..line]), reading.pattern.stacks, reading.pattern.rows)

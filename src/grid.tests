@@ -19,6 +19,15 @@ test "a grid is read by stack and tier, and printed in columns" {
   expect print(reading.pattern) == sample
 }
 
+test "each column is as wide as its widest cell, and at least 4" {
+  expect print(parse("tier 1 2 3 4\n2 r50/l45 L45/R45 L1/R2 .\n1 L5/R10 . X9 .").pattern) == """
+    tier      01   02    03   04
+       2 L45/R50  X45 L1/R2    .
+       1  L5/R10    .    X9    .
+
+    """
+}
+
 test "comments, spacing, case and Windows text make no difference" {
   reading =
     parse("\u{feff}# bay 22\r\n\r\ntier\t2 0 11\r\n  #9 L1 . .\r\n10 . . r90 \r\n01 l00 R35 .")

@@ -6,10 +6,10 @@ import ./pattern { Stack }
 const heights_mark: Str = "#top"
 const byte_order_mark: Str = "\u{feff}"
 
-pub fn heights_line(bay: Bay, stacks: [Stack]) -> Text {
+pub fn heights_line(bay: Bay, stacks: [Stack], widths: [Size]) -> Text {
   claim not result.has('\n')
 
-  grid.print_line(heights_mark, stacks.map(stack => "{bay.height(stack)}"))
+  grid.print_line(heights_mark, stacks.map(stack => "{bay.height(stack)}"), widths)
 }
 
 // It's `#top` and numbers alone. Any other comment is the planner's.
@@ -44,8 +44,9 @@ fn refresh_lines(text: Str, heights: Str) -> Text {
   text.split('\n').list().map(line => refresh_line(line, heights)).join("\n")
 }
 
-// Gives the grid's `#top` lines this bay's heights, in the order of its columns. If the heading
-// can't be read or names no stack, there are no columns to follow, and the text stays as it is.
+// Gives the grid's `#top` lines this bay's heights, in the order and widths of its columns. If the
+// heading can't be read or names no stack, there are no columns to follow, and the text stays as it
+// is.
 pub fn with_heights(text: Str, bay: Bay) -> Text {
   // A byte order mark stays, and isn't part of the first line.
   spec start = text.size - text.trim_prefix(byte_order_mark).size
@@ -55,5 +56,6 @@ pub fn with_heights(text: Str, bay: Bay) -> Text {
   reading = grid.parse(text) catch _ { return text }
   if reading.pattern.stacks.is_empty() { return text }
   body = text.trim_prefix(byte_order_mark)
-  text[..text.size - body.size] + refresh_lines(body, heights_line(bay, reading.pattern.stacks))
+  heights = heights_line(bay, reading.pattern.stacks, reading.widths)
+  text[..text.size - body.size] + refresh_lines(body, heights)
 }

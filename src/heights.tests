@@ -1,4 +1,6 @@
+import ./pattern { Cell, Pattern, Row }
 import ./samples { sample_bay }
+import ./worksheet { worksheet }
 
 fn refreshed(text: Str) -> Text { with_heights(text, sample_bay()) }
 
@@ -6,6 +8,34 @@ test "the heights follow the columns, and an unlisted stack shows 0" {
   old_line = each("#top    3    1", "#top 7", "#top\t03 1 1 100000000000000000000000")
   expect refreshed("tier 1 7 2\n1 . X .\n{old_line}\n")
     == "tier 1 7 2\n1 . X .\n#top    1    0    3\n"
+}
+
+test "the heights stay under a column of pairs, even one that's respelled or refused" {
+  text = "tier      02   01\n   1 {each("L30/R45", "r45/l45", "L30/L45", "L30/R99")}  X45\n"
+  expect refreshed("{text}#top 9 9\n") == "{text}#top       3    1\n"
+}
+
+test "only pairs widen the line, and only those in a row's cells" {
+  text = "tier 2 1\n1 L30+L45 R0045\n# L30/R45 L30/R45\n2 L30/R45\n"
+  expect refreshed("{text}#top       9 9\n") == "{text}#top    3    1\n"
+}
+
+fn word_ends(line: Str) -> List<Int> {
+  List
+    .filled_by(line.size, at => at)
+    .filter(at => line[at] != ' ' and (line.get(at + 1) else ' ') == ' ')
+}
+
+// The harm to avoid: a planner reads a cell or a height under another stack's number.
+test "a grid that lash lays out is in line, and a refresh leaves it so" (cells: [Cell; 4]) {
+  var saved = Pattern([1, 2])
+  saved.add_row(Row { tier: 2, cells: copy cells[..2] })
+  saved.add_row(Row { tier: 1, cells: copy cells[2..] })
+
+  shown = worksheet(sample_bay(), grid.print(saved))
+  lines = shown.lines().last_items(5)
+  expect lines.all(line => word_ends(line) == word_ends(lines[0]))
+  expect refreshed(shown) == shown
 }
 
 test "each of lash's lines is refreshed, wherever it is and however it ends" {
@@ -38,6 +68,7 @@ test "the line is left as it is if there are no columns to follow" {
 table Piece | text: Str {
   heading   | "tier 2 1\n"
   row       | "1 L30 R46"
+  half      | "/R30"
   mark      | "#top"
   number    | " 9"
   word      | " mine"

@@ -79,5 +79,6 @@ pub fn worksheet(bay: Bay, saved: Str?) -> Text {
   var pattern = Pattern.empty()
   if saved is some(text) { pattern = read_saved(text) else return as_damaged(text) }
   fitted = fit_to_bay(bay, pattern)
-  "{instructions}\n\n{grid.print(fitted)}{heights_line(bay, fitted.stacks)}\n"
+  heights = heights_line(bay, fitted.stacks, grid.column_widths(fitted))
+  "{instructions}\n\n{grid.print(fitted)}{heights}\n"
 }
