@@ -31,8 +31,21 @@ Make tier 3 `L60 R60 L60 .`, and the pattern is saved and counted:
      4600 mm     3
        total     6
 
-Each time that the grid opens, its `#top` line gets the stacks' latest heights, in the order of the
-columns. Only a line that's `#top` and numbers alone is rewritten. A deleted one isn't put back.
+To cross-lash a container, give its cell an `L` rod and an `R` rod, as in `L45/R50`, in either order
+and either case, with no spaces. `X45` means `L45/R45`. Each rod is checked and counted by itself, so
+their lengths may differ. Two that pull the same way are refused. lash prints a pair as `X45` if its
+angles are equal, and else with `L` first, in a column that's wide enough:
+
+    tier      04   02   01   03
+       4       .    .    .    .
+       3     X60  X60  L60    .
+       2 L45/R50  X45  X45    .
+       1       .    .    .    .
+    #top       3    4    4    1
+
+Each time that the grid opens, its `#top` line gets the stacks' latest heights, in the order and
+widths of the columns. Only a line that's `#top` and numbers alone is rewritten. A deleted one isn't
+put back.
 
 To cancel, empty the file. Closing it with its errors untouched also stops, but keeps your edits in a
 draft, which `--resume DRAFT` opens. `EDITOR=true out/main /tmp/bay-22` prints the count again.

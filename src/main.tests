@@ -671,3 +671,31 @@ test "however a grid comes to open, each column has its stack's latest height" (
       == ["#top{expected}"]
   })
 }
+
+test "pairs are checked rod by rod, saved in lash's spelling and counted" with scenarios {
+  typed = "tier 4 2 1 3\n4 . . . .\n3 x60 . X75 .\n2 r50/l45 L45/L50 L45/R45 .\n1 . . . .\n"
+  mended = typed.replace("X75", ".").replace("L45/L50", "L45")
+  saved = """
+    tier      04   02   01   03
+       4       .    .    .    .
+       3     X60    .    .    .
+       2 L45/R50  L45  X45    .
+       1       .    .    .    .
+
+    """
+
+  with_bay_22([Turn { typed }, Turn { typed: mended }, Turn {}], () => {
+    count = "  length  rods\n 2400 mm     5\n 4600 mm     2\n   total     7\n"
+    expect run_command("bay")
+      == CommandResult { stdout: count, stderr: "lash: saved bay/pattern.txt\n" }
+    expect read_file("bay/pattern.txt") == saved
+    expect Planner.grids_seen()[1].lines().filter(line => line.starts_with("#!")) == [
+      "#! stack 01, tier 3, L75: no eye reaches it at 75 degrees (eye 01-high reaches 55 to 70)",
+      "#! stack 01, tier 3, R75: no eye reaches it at 75 degrees (eye 01-high reaches 55 to 70)",
+      "#! stack 02, tier 2, L45/L50: two rods pull the same way",
+    ]
+
+    expect run_command("bay").stdout == count
+    expect Planner.grids_seen()[2].ends_with("{saved}#top       3    4    4    1\n")
+  })
+}

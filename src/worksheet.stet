@@ -7,6 +7,7 @@ import ./review { covers }
 
 const instructions: Str = """
   # A cell is a dot for no rod, or the way the rod pulls (L or R) and its angle, as in L45.
+  # A crossed pair is one rod each way, with no spaces, as in L45/R50. X45 means L45/R45.
   # L pulls to port and R to starboard, as seen from aft, whatever the order of the columns.
   # The line "#top" has the highest loaded tier of each stack.
   # Save and close to have the rods checked. To cancel, delete everything first.

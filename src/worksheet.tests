@@ -73,3 +73,8 @@ test "the grid says which way a rod pulls, and a rod keeps its letter when the c
   expect shown.contains("\n# L pulls to port and R to starboard, as seen from aft")
   expect shown.contains("tier   01   02\n   1  R45  L30\n")
 }
+
+test "the grid says how to write a pair" {
+  shown = worksheet(sample_bay(), each(none, some("damaged")))
+  expect shown.contains("as in L45/R50. X45 means L45/R45.\n")
+}
