@@ -1,6 +1,7 @@
-// The count of rods that the lashing gang has to fetch.
+// The count of rods that the lashing gang has to fetch, and the sheet of where each one goes.
 import ./approval { Approved }
 import ./bay { Bay, Millimeters, Reach }
+import ./grid { stack_name }
 import ./pattern { Lashing }
 
 spec fn reaches(reach: Reach, lashing: Lashing) -> Bool {
@@ -73,4 +74,82 @@ pub fn report(approved: Approved) -> Text {
 // The harm to avoid, from the gang's side: nobody is sent for a rod that's too short to be real.
 pub proof fn no_short_rod_is_counted(approved: Approved) {
   claim every count in shortest_first(count_by_length(approved)) { count.key >= 1000 }
+}
+
+// Stacks go in the order of stacks.csv, each from its lowest tier up, and port before starboard.
+spec fn comes_before(bay: Bay, first: Lashing, second: Lashing) -> Bool {
+  if first.stack != second.stack {
+    return every i, load in bay.loads {
+      every j, other in bay.loads {
+        if load.stack == first.stack and other.stack == second.stack { i < j }
+      }
+    }
+  }
+
+  if first.tier != second.tier { return first.tier < second.tier }
+  first.rod.direction is :left and second.rod.direction is :right
+}
+
+fn place_on_sheet(bay: Bay, lashing: Lashing) -> (Int, Int, Bool) {
+  column = bay.loads.find_where(load => load.stack == lashing.stack)
+    else panic("an approved rod has a container")
+  (column, lashing.tier, lashing.rod.direction is :right)
+}
+
+fn in_rigging_order(approved: Approved) -> List<Lashing> {
+  claim is_permutation(result, approved.pattern.lashings())
+  claim every j in 0..result.size {
+    every i in 0..j { comes_before(approved.bay, result[i], result[j]) }
+  }
+
+  approved.pattern.lashings().sorted_by(lashing => place_on_sheet(approved.bay, lashing))
+}
+
+// A line of the sheet.
+data Job { lashing: Lashing, length: Millimeters }
+
+fn jobs(approved: Approved) -> List<Job> {
+  claim result.map(job => job.lashing) == in_rigging_order(approved)
+  claim every job in result { length_of(approved.bay, job.lashing) == some(job.length) }
+
+  in_rigging_order(approved).map(lashing => {
+    length = length_of(approved.bay, lashing) else panic("an approved rod has an eye")
+    Job { lashing, length }
+  })
+}
+
+fn sheet_line(stack: Str, tier: Str, pulls: Str, angle: Str, length: Str) -> Text {
+  place = "{stack.pad_start(5)} {tier.pad_start(5)}"
+  "{place} {pulls.pad_start(10)} {angle.pad_start(6)} {length.pad_start(8)}\n"
+}
+
+fn job_line(job: Job) -> Text {
+  Lashing { stack, tier, rod } = job.lashing
+  pulls = match rod.direction {
+    :left => "port"
+    :right => "starboard"
+  }
+
+  sheet_line(stack_name(stack), "{tier}", pulls, "{rod.angle}", "{job.length} mm")
+}
+
+fn sheet_heading(bay_name: Str) -> Text {
+  "Rigging sheet for {bay_name}\n" + sheet_line("stack", "tier", "pulls", "angle", "length")
+}
+
+pub fn sheet(bay_name: Str, approved: Approved) -> Text {
+  sheet_heading(bay_name) + jobs(approved).map(job_line).join("") + "\n" + report(approved)
+}
+
+// The harm to avoid, from the gang's side: a rod is left off the sheet, is on it twice, or is on it
+// though nobody planned it.
+pub proof fn sheet_has_each_rod_once(approved: Approved, lashing: Lashing) {
+  spec is_planned = approved.pattern.cell_at(lashing.stack, lashing.tier).has(lashing.rod)
+  claim jobs(approved).map(job => job.lashing).count_of(lashing) == if is_planned { 1 } else { 0 }
+}
+
+// Nor does the gang run out of a length, or have one left over, if they fetch what's counted.
+pub proof fn sheet_uses_what_is_counted(approved: Approved, length: Millimeters) {
+  claim jobs(approved).count(job => job.length == length)
+    == (count_by_length(approved).get(length) else 0)
 }
