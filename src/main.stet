@@ -1,21 +1,23 @@
-// lash BAY [--resume DRAFT]
+// lash BAY [--resume DRAFT | --sheet]
 //
 // Opens a bay's lashing pattern in the user's editor until every rod in it can be rigged. Then it
-// saves the pattern, and prints a count of its rods.
+// saves the pattern, and prints a count of its rods. With --sheet, it only prints the saved pattern
+// for the gang.
 import cli
 import file_changes
 import io
 import sockets
+import system
 import user
-import ./approval { Approved }
+import ./approval { Approved, approve }
 import ./bay { BadTable }
 import ./draft { differences, stale_stamp, stamp_of, was_begun_from, with_warning }
 import ./gang
 import ./heights { with_heights }
 import ./pattern { Pattern }
-import ./review { is_sound, review }
+import ./review { describe_faults, is_sound, review }
 import ./store
-import ./worksheet { worksheet }
+import ./worksheet { read_saved, worksheet }
 
 // A pattern is saved only if it was approved against the latest reading of that bay's tables.
 claim before store.save(folder, _, approved) {
@@ -50,10 +52,11 @@ claim before user.any_editor(shown, _, _) {
 // A sound grid is never reopened.
 claim before user.any_editor(_, _, _) { not was_sound() }
 
-// The count that's printed is that of the pattern that was saved.
+// The count that's printed is that of the pattern that was saved. All else that's printed is the
+// sheet, which has its own claims.
 claim before io.write_stdout(printed) {
   any store.save(_, _, approved) returned _ { printed == gang.report(approved).bytes }
-}
+} except [print_sheet]
 
 claim never uses files except [files.read, store.save, save_draft, stamp_draft, user.any_editor]
 
@@ -68,7 +71,8 @@ spec fn was_sound() -> Bool {
 data Options {
   bay: cli.File,      // the bay's folder, which has stacks.csv and bridge.csv
   resume: cli.File?,  // open this draft in place of the saved pattern
-}
+  sheet: Bool,        // print the saved pattern for the gang, and edit nothing
+} where not sheet or resume is none, "--sheet can't be used with --resume"
 
 Options is cli.Cli { bay as "BAY", resume as "--resume DRAFT" }
 
@@ -246,6 +250,8 @@ fn report(exit_code: u8, message: Str) -> u8 {
   exit_code
 }
 
+fn report_bad_table(bad: BadTable) -> u8 { report(2, "{bad.file}: {bad.problem}") }
+
 fn report_stop(stop: Stop) -> u8 {
   match stop {
     :canceled => report(1, "the grid was emptied, so nothing was saved")
@@ -265,7 +271,7 @@ fn run(options: Options) -> u8 {
   approved = edit_and_save(options, edit draft) catch e {
     exit_code = match e {
       Stop(stop) => report_stop(stop)
-      BadTable(bad) => report(2, "{bad.file}: {bad.problem}")
+      BadTable(bad) => report_bad_table(bad)
       io.Error(problem) => report(2, problem.unquoted())
     }
 
@@ -281,8 +287,62 @@ fn run(options: Options) -> u8 {
   0
 }
 
+// The ways for the saved pattern to be unfit for the gang.
+type NoSheet = unsaved | damaged | unriggable(errors: List<Text>)
+
+// Unlike a planner's grid, it needs no cells for what has been loaded since. A save replaces the
+// file all at once, so reading it takes no lock.
+fn approve_saved(folder: Path) -> Approved {
+  bay = store.read_bay(folder)
+  bytes = store.read_pattern(folder).bytes else fail NoSheet.unsaved
+  pattern = read_saved(bytes.utf8_lossy()) else fail NoSheet.damaged
+  approve(bay, pattern) catch rejected {
+    fail NoSheet.unriggable(describe_faults(bay, rejected.faults))
+  }
+}
+
+fn report_no_sheet(reason: NoSheet) -> u8 {
+  match reason {
+    :unsaved => report(2, "no pattern has been saved, so there's no sheet")
+    :damaged => report(2, "pattern.txt is damaged or cut short. To mend it, leave out --sheet")
+    :unriggable(errors) =>
+      report(1, "these rods can't be rigged, so there's no sheet:\n  {errors.join("\n  ")}")
+  }
+}
+
+fn print_sheet(folder: Path, bay_name: Str) -> u8 {
+  // The sheet is that of the whole pattern in pattern.txt, approved against the tables as they are.
+  claim before io.write_stdout(printed) {
+    last store.read_bay(folder) returned bay
+      and last store.read_pattern(folder) returned file
+      and file.bytes is some(bytes)
+      and read_saved(bytes.utf8_lossy()) is some(saved)
+      and approve(bay, saved) returns approved
+      and printed == system.raw_name_bytes(gang.sheet(bay_name, approved))
+  }
+
+  claim never uses files except [files.read]
+  claim never uses programs
+
+  approved = approve_saved(folder) catch e {
+    return match e {
+      NoSheet(reason) => report_no_sheet(reason)
+      BadTable(bad) => report_bad_table(bad)
+      io.Error(problem) => report(2, problem.unquoted())
+    }
+  }
+
+  // The bay's name is printed as it was typed, even if it isn't UTF-8.
+  io.write_stdout(system.raw_name_bytes(gang.sheet(bay_name, approved))) catch e {
+    return report(3, "the sheet couldn't be printed: {e.unquoted()}")
+  }
+
+  0
+}
+
 fn main() -> u8 {
   options = cli.read<Options>("lash") catch e { return cli.report(e) }
+  if options.sheet { return print_sheet(options.bay.path(), options.bay.text()) }
 
   // A signal makes the editing or the save fail, so that the edits are kept before it ends the run.
   (exit_code, received) = sockets.until_signal([:int, :term, :hup], 5s, () => run(options))

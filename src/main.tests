@@ -1,4 +1,5 @@
 // These tests run the real main on a simulated machine, where a script plays the planner.
+import file_details
 import sim
 import tasks
 import unix
@@ -697,5 +698,208 @@ test "pairs are checked rod by rod, saved in lash's spelling and counted" with s
 
     expect run_command("bay").stdout == count
     expect Planner.grids_seen()[2].ends_with("{saved}#top       3    4    4    1\n")
+  })
+}
+
+const crossed_bridge: Text = "{cut_bridge}00\n03-low,03,2,35,50,2400\n03-high,03,3,55,70,4600\n"
+
+const crossed_grid: Str = """
+  tier   04   02   01   03
+     4    .    .    .    .
+     3  L60    .    .    .
+     2  X45    .    .    .
+     1    .    .    .    .
+
+  """
+
+const sheet_columns: Str = "stack  tier      pulls  angle   length"
+
+const crossed_sheet: Text = """
+  {sheet_columns}
+     04     2       port     45  2400 mm
+     04     2  starboard     45  2400 mm
+     04     3       port     60  4600 mm
+
+    length  rods
+   2400 mm     2
+   4600 mm     1
+     total     3
+
+  """
+
+// No editor is named, and the backup is a sound pattern.
+fn with_saved(pattern: Str, scene: fn()) {
+  with_bay([], "EDITOR=", () => {
+    write_file("bay/stacks.csv", bay_22_stacks)
+    write_file("bay/bridge.csv", crossed_bridge)
+    write_file("bay/pattern.txt", pattern)
+    write_file("bay/pattern.txt.bak", bay_22_grid)
+    scene()
+  })
+}
+
+test "the sheet is printed from a read-only folder, under the bay's name as typed" with scenarios {
+  with_saved(crossed_grid, () => {
+    scenarios.main_host().run_function(() => {
+      for name in io.list_names("bay") { file_details.chmod("bay/{name}", 0o444) }
+      file_details.chmod("bay", 0o555)
+    })
+
+    name = each("bay", "bay/", "./bay")
+    expect run_command("{name} --sheet")
+      == CommandResult { stdout: "Rigging sheet for {name}\n{crossed_sheet}" }
+    expect read_file("bay/pattern.txt") == crossed_grid
+    expect read_file("bay/pattern.txt.bak") == bay_22_grid
+  })
+}
+
+test "the sheet has each rod's own length, however the pattern is spelled" with scenarios {
+  with_saved("tier 01 02\n2 r60/l40 x50\n1 R30 .\n", () => {
+    write_file("bay/stacks.csv", "stack,height\n02,2\n01,2\n")
+    write_file(
+      "bay/bridge.csv",
+      """
+        {bridge_heading}
+        a,01,1,30,30,1000
+        b,01,2,35,50,2400
+        c,01,2,40,60,12000
+        d,02,2,35,50,2400
+        e,02,2,50,70,4600
+        """,
+    )
+
+    stdout = """
+      Rigging sheet for bay
+      {sheet_columns}
+         02     2       port     50  2400 mm
+         02     2  starboard     50  2400 mm
+         01     1  starboard     30  1000 mm
+         01     2       port     40  2400 mm
+         01     2  starboard     60 12000 mm
+
+        length  rods
+       1000 mm     1
+       2400 mm     3
+      12000 mm     1
+         total     5
+
+      """
+
+    expect run_command("bay --sheet") == CommandResult { stdout }
+  })
+}
+
+test "the sheet doesn't mind what has been loaded, or has gone with no rods" with scenarios {
+  (pattern, rest) = each(
+    (crossed_grid, crossed_sheet[..]),
+    (
+      bay_22_grid.replace("L45", "  .")[..],
+      "{sheet_columns}\n\n  length  rods\n   total     0\n"[..],
+    ),
+  )
+
+  with_saved(pattern, () => {
+    write_file("bay/stacks.csv", "stack,height\n{each("06,2\n04,5\n02,4\n01,4", "04,3")}\n")
+    expect run_command("bay --sheet") == CommandResult { stdout: "Rigging sheet for bay\n{rest}" }
+  })
+}
+
+fn refusal(errors: [Str]) -> CommandResult {
+  stderr = "lash: these rods can't be rigged, so there's no sheet:\n  {errors.join("\n  ")}\n"
+  CommandResult { exit_code: 1, stderr }
+}
+
+test "there's no sheet if half of a pair has no eye" with scenarios {
+  with_saved(
+    "tier 04 02 01 03\n4 . . . .\n3 X60 X60 L60/R75 .\n2 X45 X45 X45 .\n1 . . . .\n",
+    () => {
+      expect run_command("bay --sheet") == refusal([
+        "stack 01, tier 3, R75: no eye reaches it at 75 degrees (eye 01-high reaches 55 to 70)",
+      ])
+    },
+  )
+}
+
+test "there's no sheet if containers have gone, and each of their rods is named" with scenarios {
+  with_saved("tier 04 02 01 03\n4 . . . .\n3 X60 X60 X60 .\n2 X45 X45 X45 .\n1 . . . .\n", () => {
+    write_file("bay/stacks.csv", bay_22_stacks.replace("04,3", "04,2"))
+    expect run_command("bay --sheet") == refusal([
+      "stack 04, tier 3, L60: the stack is only loaded to tier 2",
+      "stack 04, tier 3, R60: the stack is only loaded to tier 2",
+    ])
+
+    write_file("bay/stacks.csv", bay_22_stacks.replace("02,4\n", ""))
+    expect run_command("bay --sheet") == refusal([
+      "stack 02, tier 3, L60: this bay has no such stack",
+      "stack 02, tier 3, R60: this bay has no such stack",
+      "stack 02, tier 2, L45: this bay has no such stack",
+      "stack 02, tier 2, R45: this bay has no such stack",
+    ])
+  })
+}
+
+test "an eye's name can't add a line to the sheet's errors" with scenarios {
+  with_saved("tier 4\n1 L10\n", () => {
+    write_file("bay/bridge.csv", "{bridge_heading}\n\"a\nb\",4,1,30,40,2400")
+    run = run_command("bay --sheet")
+    expect run.exit_code == 1 and run.stderr.lines().size == 2
+  })
+}
+
+test "a missing or damaged pattern has no sheet, and a bad table is refused first" with scenarios {
+  with_saved(crossed_grid, () => {
+    damage = ["L45/L50", "L45/L45", "L45/", "L45/.", "L45R45", "X45/R50", "L45/R45/L50"].map(
+      code => crossed_grid.replace("X45", code)
+    )
+    damaged = "lash: pattern.txt is damaged or cut short. To mend it, leave out --sheet\n"
+    for text in damage + ["", crossed_grid.trim_end(), crossed_grid.cut_text("   1 ").0] {
+      write_file("bay/pattern.txt", text)
+      expect run_command("bay --sheet") == CommandResult { exit_code: 2, stderr: damaged }
+    }
+
+    if each(false, true) {
+      scenarios.remove_file("bay/pattern.txt")
+      unsaved = "lash: no pattern has been saved, so there's no sheet\n"
+      expect run_command("bay --sheet") == CommandResult { exit_code: 2, stderr: unsaved }
+    }
+
+    write_file("bay/bridge.csv", cut_bridge)
+    expect run_command("bay --sheet") == CommandResult { exit_code: 2, stderr: too_short(7) }
+  })
+}
+
+test "a draft has no sheet" with scenarios {
+  with_saved(crossed_grid, () => {
+    write_file("draft.txt", crossed_grid)
+    run = run_command(each("bay --sheet --resume draft.txt", "--resume missing other --sheet"))
+    expect run.exit_code == 2 and run.stdout == ""
+    expect run.stderr.contains("--sheet can't be used with --resume")
+  })
+}
+
+test "a sheet that can't be printed is reported" with scenarios {
+  with_saved(crossed_grid, () => {
+    gang = start_command("bay --sheet")
+    gang.close_output()
+    expect gang.wait_for_exit(1m) == 3
+  })
+}
+
+test "a sheet that's printed during a save is that of the old pattern or the new" with scenarios {
+  run_as_written()
+  with_bay([Turn { typed: new_grid }], () => {
+    earlier = run_command("bay --sheet")
+    operation = each(1..=100)
+    (planner, paused) = sim.pause_at_file_operation(
+      operation,
+      10s,
+      () => run_command("bay"),
+      _ => run_command("bay --sheet"),
+    )
+
+    if operation == 100 { expect paused is none }  // So no operation was left out.
+    during = paused else return
+    expect planner.exit_code == 0 and during.exit_code == 0
+    expect during == earlier or during == run_command("bay --sheet")
   })
 }

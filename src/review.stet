@@ -36,6 +36,11 @@ fn describe(bay: Bay, fault: Fault) -> Text {
   "stack {stack_name(lashing.stack)}, tier {lashing.tier}, {rod_code(lashing.rod)}: {reason}"
 }
 
+// Each is one line, in the words that it would have under its row.
+pub fn describe_faults(bay: Bay, faults: [Fault]) -> List<Text> {
+  faults.map(fault => printf.replace_control_chars(describe(bay, fault)))
+}
+
 // The grid has a column for each of the bay's stacks, and a row for each loaded tier.
 pub spec fn covers(pattern: Pattern, bay: Bay) -> Bool {
   every load in bay.loads {
