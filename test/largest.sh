@@ -46,3 +46,36 @@ EDITOR='sh mend' "$PROGRAM" bay > out
 diff draft bay/pattern.txt
 cmp cut bay/pattern.txt.damaged
 test ! -e bay/pattern.txt.bak
+
+# Every container is cross-lashed, with two lengths and the widest cells.
+sed 's/R20/r20\/l79/g' draft > crossed
+EDITOR='cp crossed' "$PROGRAM" bay > out
+printf '  length  rods\n 1000 mm  9900\n 3000 mm  9900\n   total 19800\n' | diff - out
+test "$(grep -Ec '^ +[0-9]+( L79/R20){100}$' bay/pattern.txt)" = 99
+
+awk 'BEGIN {
+  line = "%5s %5s %10s %6s %8s\n"
+  print "Rigging sheet for bay"
+  printf line, "stack", "tier", "pulls", "angle", "length"
+  for (s = 0; s < 100; s++) for (t = 1; t < 100; t++) {
+    printf line, sprintf("%02d", s), t, "port", 79, "3000 mm"
+    printf line, sprintf("%02d", s), t, "starboard", 20, "1000 mm"
+  }
+  print ""
+}' | cat - out > expected
+"$PROGRAM" bay --sheet > sheet
+cmp expected sheet
+
+# Only the printing fails.
+code=0
+"$PROGRAM" bay --sheet > /dev/full 2> err || code=$?
+test "$code" = 3
+
+# Once the bay is unloaded, every rod has an error.
+sed 's/,99$/,0/' bay/stacks.csv > unloaded
+cat unloaded > bay/stacks.csv
+code=0
+"$PROGRAM" bay --sheet > sheet 2> err || code=$?
+test "$code" = 1
+test ! -s sheet
+test "$(grep -c 'the stack is empty' err)" = 19800
