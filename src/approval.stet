@@ -1,6 +1,6 @@
 // Decides whether a pattern can be rigged in a bay.
 import ./bay { Bay }
-import ./pattern { Angle, Cell, Lashing, Pattern, Rod, Stack, Tier }
+import ./pattern { Angle, Cell, Lashing, Pattern, Rod, Stack, Tier, cell_has_its_rods }
 
 pub type Breach = above_load | no_eye
 pub data Fault { lashing: Lashing, breach: Breach }
@@ -70,4 +70,6 @@ pub proof fn no_rod_hangs_free(approved: Approved, stack: Stack, tier: Tier) {
     approved.bay.loads.any(load => load.stack == stack)
       and every load in approved.bay.loads { load.stack != stack or tier <= load.height }
   }
+
+  cell_has_its_rods(approved.pattern.cell_at(stack, tier))
 }

@@ -52,11 +52,8 @@ claim before user.any_editor(shown, _, _) {
 // A sound grid is never reopened.
 claim before user.any_editor(_, _, _) { not was_sound() }
 
-// The count that's printed is that of the pattern that was saved. All else that's printed is the
-// sheet, which has its own claims.
-claim before io.write_stdout(printed) {
-  any store.save(_, _, approved) returned _ { printed == gang.report(approved).bytes }
-} except [print_sheet]
+// Each of these claims what it prints.
+claim never uses io.write_stdout except [run, print_sheet]
 
 claim never uses files except [files.read, store.save, save_draft, stamp_draft, user.any_editor]
 
@@ -266,6 +263,11 @@ fn report_stop(stop: Stop) -> u8 {
 
 fn run(options: Options) -> u8 {
   claim after edit_and_save(_, _) failed { keep called }
+
+  // The count that's printed is that of the pattern that was saved.
+  claim before io.write_stdout(printed) {
+    any store.save(_, _, approved) returned _ { printed == gang.report(approved).bytes }
+  }
 
   var draft = Draft {}
   approved = edit_and_save(options, edit draft) catch e {

@@ -130,6 +130,12 @@ pub fn Pattern.lashings(self) -> List<Lashing> {
   lashings
 }
 
+// A cell that isn't empty has a rod to show for it.
+pub proof fn cell_has_its_rods(cell: Cell) {
+  claim if cell.left is some(angle) { cell.has(Rod { direction: :left, angle }) }
+  claim if cell.right is some(angle) { cell.has(Rod { direction: :right, angle }) }
+}
+
 // Every container has the same rods in both, however their grids are laid out.
 pub spec fn has_same_rods(first: Pattern, second: Pattern) -> Bool {
   every stack: Stack {

@@ -2,7 +2,7 @@
 import ./bay { Bay }
 import ./grid { hold_mark }
 import ./heights { heights_line }
-import ./pattern { Lashing, Pattern, Row, Stack, Tier, has_same_rods }
+import ./pattern { Cell, Lashing, Pattern, Row, Stack, Tier, cell_has_its_rods, has_same_rods }
 import ./review { covers }
 
 const instructions: Str = """
@@ -53,6 +53,8 @@ pub fn fit_to_bay(bay: Bay, saved: Pattern) -> Pattern {
   prove every stack: Stack {
     every tier: Tier { fitted.cell_at(stack, tier) == saved.cell_at(stack, tier) }
   } by {
+    cell_has_its_rods(saved.cell_at(stack, tier))
+    prove if saved.cell_at(stack, tier) != Cell {} { stacks.has(stack) and tier <= top_tier }
     prove if tier <= top_tier { fitted.rows[top_tier - tier].tier == tier }
   }
 
