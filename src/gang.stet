@@ -2,7 +2,7 @@
 import ./approval { Approved }
 import ./bay { Bay, Millimeters, Reach }
 import ./grid { stack_name }
-import ./pattern { Lashing, has_one_rod_each_way }
+import ./pattern { Lashing }
 
 spec fn reaches(reach: Reach, lashing: Lashing) -> Bool {
   reach.stack == lashing.stack
@@ -149,8 +149,6 @@ pub proof fn sheet_has_each_rod_once(approved: Approved, lashing: Lashing) {
 
   lashings = approved.pattern.lashings()
   prove lashings.has(lashing) == is_planned
-  count_without_repeats(lashings, lashing)
-  permutation_count_of(in_rigging_order(approved), lashings, lashing)
 }
 
 // Nor does the gang run out of a length, or have one left over, if they fetch what's counted.
@@ -160,15 +158,4 @@ pub proof fn sheet_uses_what_is_counted(approved: Approved, length: Millimeters)
 
   prove jobs(approved).count(job => job.length == length)
     == in_rigging_order(approved).count(lashing => length_of(approved.bay, lashing) == some(length))
-}
-
-proof fn count_without_repeats(lashings: [Lashing], lashing: Lashing) {
-  require has_one_rod_each_way(lashings)
-  decreases lashings.size
-  claim lashings.count_of(lashing) == if lashings.has(lashing) { 1 } else { 0 }
-
-  if lashings.size > 0 {
-    count_of_last(lashings, lashing)
-    count_without_repeats(lashings[..lashings.size - 1], lashing)
-  }
 }
