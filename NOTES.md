@@ -25,9 +25,9 @@
 - A tier with two rows and a stack with two columns are refused.
 - Each rod of a pair is checked and counted by itself. Each that fails gets an error under its own
   code, L first, even if the pair was typed with `X`.
-- Two rods that pull the same way get that error alone, with their codes in capitals and in the order
-  typed. `L45/`, `L45/.`, `L45R45`, `X45/R50` and three rods can't be read. A pattern.txt with any of
-  these is damaged.
+- Two rods that pull the same way get that error alone, with their codes in capitals and in the
+  order typed. `L45/`, `L45/.`, `L45R45`, `X45/R50` and three rods can't be read. A pattern.txt with
+  any of these is damaged.
 - A pair is printed as `X45` if its angles are equal, and else with L first, also in a stale draft's
   differences. Respelling a pair changes no rod, but adding or removing half of one does.
 - When lash lays a grid out, each column is as wide as its widest cell, and at least 4. The `#top`

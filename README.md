@@ -3,6 +3,7 @@
 Opens a deck bay's lashing pattern as a grid in your editor. When you close the editor, it checks
 each rod against the bridge's eyes and the stacks' loaded heights, and reopens the grid with any
 errors under their rows. A sound pattern is saved, and its rods are counted by length for the gang.
+`--sheet` tells them which rod goes where.
 
 ## Try it
 
@@ -32,9 +33,9 @@ Make tier 3 `L60 R60 L60 .`, and the pattern is saved and counted:
        total     6
 
 To cross-lash a container, give its cell an `L` rod and an `R` rod, as in `L45/R50`, in either order
-and either case, with no spaces. `X45` means `L45/R45`. Each rod is checked and counted by itself, so
-their lengths may differ. Two that pull the same way are refused. lash prints a pair as `X45` if its
-angles are equal, and else with `L` first, in a column that's wide enough:
+and either case, with no spaces. `X45` means `L45/R45`. Each rod is checked and counted by itself,
+so their lengths may differ. Two that pull the same way are refused. lash prints a pair as `X45` if
+its angles are equal, and else with `L` first, in a column that's wide enough:
 
     tier      04   02   01   03
        4       .    .    .    .
@@ -63,6 +64,25 @@ you've mended it, the damaged file goes to pattern.txt.damaged, and the backup s
 The exit code is 0 if the pattern is saved or unchanged, 1 if editing ended with nothing saved, 2 for
 trouble with the arguments, a file or finding an editor, and 3 if only printing the count failed.
 
+## The rigging sheet
+
+`lash BAY --sheet` prints the saved pattern for the gang. It needs no editor and writes no file.
+
+    Rigging sheet for bay-22
+    stack  tier      pulls  angle   length
+       04     2       port     45  2400 mm
+       04     2  starboard     45  2400 mm
+       04     3       port     60  4600 mm
+
+      length  rods
+     2400 mm     2
+     4600 mm     1
+       total     3
+
+The pattern is checked against the tables as they are now. If any rod can't be rigged, there's no
+sheet, each such rod's error goes to standard error, and the exit code is 1. It's 2 for a bad table,
+a pattern.txt that's missing or damaged, or `--resume`, and 3 if only the printing failed.
+
 ## A bay's folder
 
 | File | What's in it |
@@ -90,8 +110,9 @@ These take the bay to be whatever was read from its two tables.
   backup is left alone too.
 - The pattern that's saved is the one in the text that the planner last closed, with no typed rod
   left out, moved or added. It was checked against tables that were read after the editor closed.
-- A pattern has at most one rod for each container, so no casting gets two pulling the same way.
-- A printed grid reads back as the same pattern, cell for cell.
+- A pattern has at most one rod each way for each container, so no casting gets two pulling the same
+  way.
+- A printed grid reads back as the same pattern, cell for cell, pairs included.
 - The old pattern.txt is copied before it's replaced: to the backup if it was found whole, and else
   to pattern.txt.damaged alone. The old file is the one that was read before the editor first opened,
   and Stet's library is trusted to replace no other.
@@ -103,6 +124,12 @@ These take the bay to be whatever was read from its two tables.
   numbers alone. Every grid is refreshed from the latest reading of the tables before it opens.
 - Comparing a resumed draft's pattern with the saved one finds exactly the cells that differ, of
   those that can be read.
+- A sheet is printed only for the pattern that was read from pattern.txt, and only if each of its
+  rods can be rigged by the tables that were read in that run. `--sheet` writes no file and runs no
+  editor.
+- The sheet's list of rods has each saved rod exactly once and no other, with the length that it's
+  counted under. Stacks are in the order of stacks.csv, each from its lowest tier up, with port
+  before starboard. Writing that list out as lines is only tested.
 
 ## What's only tested
 
@@ -111,10 +138,12 @@ These take the bay to be whatever was read from its two tables.
 - Putting the text that the editor first opens together, and noticing a pattern that's damaged or
   cut short.
 - That a refreshed `#top` line has the right heights, and nothing else.
+- The columns' widths, and which of a pair's spellings is printed.
 - The errors' wording and places, and that a reopened grid has all that was typed.
-- How a line of the count is written, and the exit codes.
+- How a line of the count is written, the sheet's layout, and the exit codes.
+- That a pattern which can be rigged does get its sheet, and that a refusal names every bad rod.
 - Writing a draft and resuming it. That includes noticing that the saved pattern has changed since,
   and holding the draft back until its planner confirms.
-- Two or three planners at once, a failing disk, a signal, and a power cut during a save or after a
-  draft.
-- The largest bay, of 100 stacks and 99 tiers.
+- Two or three planners at once, a sheet during a save, a failing disk, a signal, and a power cut
+  during a save or after a draft.
+- The largest bay, of 100 stacks and 99 tiers, with a pair on every container.
