@@ -1,9 +1,11 @@
 # Notes
 
 ## Open questions about the spec
-- Which widths does a refreshed `#top` line follow, when a pair isn't typed as lash would print it?
-  lash doesn't lay a planner's grid out again, so for now it's the widths as typed: `L45/R45` and
-  `L45/L50` make a column 7 wide. Only cells with a `/` count, so a grid without pairs is as before.
+- What should `--undo` do if the backup has a rod that can't be rigged by today's tables? Putting it
+  back would break rule 1 or 2, and a rod with no eye has no length to count. So for now it's refused
+  as a sheet is, with each such rod's error and exit code 1, even if pattern.txt has the same rods.
+- Where should the pattern that an undo replaces go? Rule 5 says that it's copied, so for now it
+  becomes the backup, as in any save. A second `--undo` therefore brings it back.
 
 ## Rules that must always hold
 1. A rod on a loaded container is accepted exactly when the bridge has an eye for its stack, tier
@@ -20,6 +22,10 @@
 9. Refreshing the heights changes no cell, and no comment of the planner's.
 10. The sheet has every saved rod exactly once, with the length that it's counted under.
 11. No sheet is printed with a rod that can't be rigged in the present stow.
+12. After an undo, the saved pattern has exactly the rods that the backup had, and the count is of
+    those rods.
+13. An undo that's refused leaves pattern.txt as it was.
+14. An undo that fails or is cut off loses neither the backup's pattern nor the one in pattern.txt.
 
 ## Other rules
 - A tier with two rows and a stack with two columns are refused.
@@ -31,7 +37,8 @@
 - A pair is printed as `X45` if its angles are equal, and else with L first, also in a stale draft's
   differences. Respelling a pair changes no rod, but adding or removing half of one does.
 - When lash lays a grid out, each column is as wide as its widest cell, and at least 4. The `#top`
-  line follows those widths.
+  line follows those widths. A refreshed one follows the pairs as they were typed, so `L45/R45` and
+  `L45/L50` make a column 7 wide. Only cells with a `/` count for that.
 - A rod needs both an eye and a container.
 - One eye may take several rods, even both of a pair.
 - A rod's length is that of the first row of bridge.csv that reaches it.
@@ -77,3 +84,12 @@
   matters only if it had rods.
 - `--sheet` refuses `--resume` before it reads anything, and a bad table before it looks at
   pattern.txt. It never uses the backup, and doesn't wait for a planner who is editing or saving.
+- `--undo` refuses `--sheet` or `--resume` before it reads anything, then a bad table, and then a
+  backup that's missing or damaged. A backup is damaged by the same test as pattern.txt.
+- Like the sheet, an undo needs no column or row for what has been loaded since. It lays the pattern
+  out as any save does.
+- An undo is refused if someone else changes the pattern or the backup after it has read them, as
+  while it waits for their save.
+- An undo is refused if pattern.txt.undone, which it needs for a whole pattern.txt, can't be written
+  or is the same file as another of the bay's. If only the backup can't be written, it succeeds.
+- A pattern.txt that an undo has to create gets the backup's permissions, and is private until then.
