@@ -70,15 +70,39 @@ fn save_copy(folder: Path, copy_path: Path, old_text: [u8]) {
   }) catch _ {}
 }
 
-// Even a backup that's missing could be made, by a link between it and the damaged copy.
-fn check_damaged_is_apart_from_backup(folder: Path) {
-  (damaged, backup) = (damaged_path(folder), backup_path(folder))
-  if io.is_same_file(damaged, backup) or destination(damaged) == destination(backup) {
-    fail same_file_error(damaged, backup)
+// Even a copy that's missing could be made, by a link between it and the one that's written.
+fn check_apart(written: Path, other: Path) {
+  if io.is_same_file(written, other) or destination(written) == destination(other) {
+    fail same_file_error(written, other)
   }
 }
 
 pub type Saved = first | replaced | mended | unchanged
+
+// The first half of a save, which needs the folder's lock. It copies the file that's to be
+// replaced, to `whole_copy` if it's whole, and says what kind of save this is.
+fn copy_old(folder: Path, seen: Snapshot, approved: Approved, whole_copy: Path) -> Saved {
+  // Without the lock and this early check, a planner whose save is refused could still overwrite
+  // the backup.
+  if read_pattern(folder).bytes != seen.bytes { fail io.error(pattern_path(folder), :changed) }
+
+  old_text = seen.bytes else return :first
+  if read_saved(old_text.utf8_lossy()) is some(saved) {
+    if is_same(saved, approved.pattern) { return :unchanged }
+    save_copy(folder, whole_copy, old_text)
+    return :replaced
+  }
+
+  check_apart(damaged_path(folder), backup_path(folder))
+  save_copy(folder, damaged_path(folder), old_text)
+  :mended
+}
+
+fn write_pattern(folder: Path, seen: Snapshot, approved: Approved) {
+  // With tier 1 last, however the rows were typed, a file that's cut short can be told.
+  text = grid.print(fit_to_bay(approved.bay, approved.pattern))
+  seen.replace_if_unchanged(pattern_path(folder), text)
+}
 
 // Saves the pattern in place of the one that the planner was shown, which is `seen`. It fails with
 // `changed` if someone else has saved another since then.
@@ -121,26 +145,8 @@ pub fn save(folder: Path, seen: Snapshot, approved: Approved) -> Saved {
     Snapshot.replace_if_unchanged,
   ]
 
-  // Without the lock and this early check, a planner whose save is refused could still overwrite
-  // the backup.
   _lock = io.lock("{folder}/")
-  if read_pattern(folder).bytes != seen.bytes { fail io.error(pattern_path(folder), :changed) }
-
-  var outcome = Saved.first
-  if seen.bytes is some(old_text) {
-    if read_saved(old_text.utf8_lossy()) is some(saved) {
-      if is_same(saved, approved.pattern) { return :unchanged }
-      save_copy(folder, backup_path(folder), old_text)
-      outcome = :replaced
-    } else {
-      check_damaged_is_apart_from_backup(folder)
-      save_copy(folder, damaged_path(folder), old_text)
-      outcome = :mended
-    }
-  }
-
-  // With tier 1 last, however the rows were typed, a file that's cut short can be told.
-  text = grid.print(fit_to_bay(approved.bay, approved.pattern))
-  seen.replace_if_unchanged(pattern_path(folder), text)
+  outcome = copy_old(folder, seen, approved, backup_path(folder))
+  if outcome is not :unchanged { write_pattern(folder, seen, approved) }
   outcome
 }
