@@ -14,11 +14,16 @@ pub fn backup_path(folder: Path) -> Path { "{folder}/pattern.txt.bak" }
 
 pub fn damaged_path(folder: Path) -> Path { "{folder}/pattern.txt.damaged" }
 
+// Holds the pattern that an undo replaces, until the backup can take it.
+pub fn undone_path(folder: Path) -> Path { "{folder}/pattern.txt.undone" }
+
 pub fn read_bay(folder: Path) -> Bay {
   Bay.parse(io.read_text("{folder}/{stacks_file}"), io.read_text("{folder}/{bridge_file}"))
 }
 
 pub fn read_pattern(folder: Path) -> Snapshot { file_changes.snapshot(pattern_path(folder)) }
+
+pub fn read_backup(folder: Path) -> Snapshot { file_changes.snapshot(backup_path(folder)) }
 
 spec fn is_print_of(file: [u8], pattern: Pattern) -> Bool {
   any laid_out: Pattern {
@@ -51,6 +56,13 @@ fn same_file_error(copy_path: Path, other: Path) -> io.Error {
   io.Error { path: "{copy_path.display()} (the same file as {other.display()})", reason: :link }
 }
 
+// A signal mustn't leave colleagues shut out. If the disk refuses, the file just stays private.
+fn share_like(original: io.File, private: Path) {
+  as_cleanup(() => {
+    _ = file_details.copy_permissions(original, io.open_to_write(private, create: false))
+  }) catch _ {}
+}
+
 // The copy gets pattern.txt's permissions. Until then it's private, whatever an older copy's were.
 fn save_copy(folder: Path, copy_path: Path, old_text: [u8]) {
   // A save follows links, so a copy that's linked to one of these would overwrite it.
@@ -63,11 +75,7 @@ fn save_copy(folder: Path, copy_path: Path, old_text: [u8]) {
   original = io.open_to_write(pattern_path(folder), create: false)
   if io.stat(copy_path) is not none { _ = io.open_to_write(copy_path, create: false) }
   io.save_private(copy_path, old_text)
-
-  // A signal mustn't leave colleagues shut out. If the disk refuses, the copy just stays private.
-  as_cleanup(() => {
-    _ = file_details.copy_permissions(original, io.open_to_write(copy_path, create: false))
-  }) catch _ {}
+  share_like(original, copy_path)
 }
 
 // Even a copy that's missing could be made, by a link between it and the one that's written.
@@ -98,10 +106,11 @@ fn copy_old(folder: Path, seen: Snapshot, approved: Approved, whole_copy: Path) 
   :mended
 }
 
-fn write_pattern(folder: Path, seen: Snapshot, approved: Approved) {
+// The mode is only used if there's no pattern.txt yet.
+fn write_pattern(folder: Path, seen: Snapshot, approved: Approved, mode: Int? = none) {
   // With tier 1 last, however the rows were typed, a file that's cut short can be told.
   text = grid.print(fit_to_bay(approved.bay, approved.pattern))
-  seen.replace_if_unchanged(pattern_path(folder), text)
+  seen.replace_if_unchanged(pattern_path(folder), text, mode)
 }
 
 // Saves the pattern in place of the one that the planner was shown, which is `seen`. It fails with
@@ -149,4 +158,41 @@ pub fn save(folder: Path, seen: Snapshot, approved: Approved) -> Saved {
   outcome = copy_old(folder, seen, approved, backup_path(folder))
   if outcome is not :unchanged { write_pattern(folder, seen, approved) }
   outcome
+}
+
+// Writing pattern.txt failed, which a disk may report even after the file has been replaced.
+pub data Unconfirmed { problem: io.Error }
+
+// If there's a `backup_problem`, the pattern that was replaced is still at `undone_path`.
+pub data Undone { saved: Saved, backup_problem: io.Error? = none }
+
+fn move_undone_to_backup(folder: Path, old_text: [u8]) {
+  save_copy(folder, backup_path(folder), old_text)
+  io.remove(undone_path(folder)) catch _ {}  // If it stays, it's only a spare.
+}
+
+// Saves the pattern that was read from `backup` in place of `seen`. It fails with `changed` if
+// either file has changed since then.
+//
+// A plain save would write over the backup first, and so lose the very pattern that's wanted if it
+// went no further. Here the old pattern waits in another file until pattern.txt has been replaced.
+pub fn put_back(folder: Path, seen: Snapshot, backup: Snapshot, approved: Approved) -> Undone {
+  _lock = io.lock("{folder}/")
+  if read_backup(folder).bytes != backup.bytes { fail io.error(backup_path(folder), :changed) }
+  backup_file = io.open(backup_path(folder))
+  check_apart(undone_path(folder), backup_path(folder))
+  check_apart(undone_path(folder), damaged_path(folder))
+
+  saved = copy_old(folder, seen, approved, undone_path(folder))
+  if saved is :unchanged { return Undone { saved } }
+  write_pattern(folder, seen, approved, mode: 0o600) catch problem { fail Unconfirmed { problem } }
+
+  if saved is :first { share_like(backup_file, pattern_path(folder)) }
+  if saved is :replaced and seen.bytes is some(old_text) {
+    as_cleanup(() => move_undone_to_backup(folder, old_text)) catch problem {
+      return Undone { saved, backup_problem: problem }
+    }
+  }
+
+  Undone { saved }
 }

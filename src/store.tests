@@ -337,3 +337,124 @@ test "a copy that can't have the pattern's group isn't opened to another" {
   expect save_now(newer) fails io.Error { reason: :denied, .. }
   expect access_to("bay/pattern.txt.bak") == (0o600, 5, 5)
 }
+
+fn undo_now() -> Undone {
+  backup = io.read_text("bay/pattern.txt.bak")
+  put_back("bay", read_pattern("bay"), read_backup("bay"), approved(backup))
+}
+
+test "an undo swaps the pattern with the backup, and leaves no other file" {
+  expect undo_now() == Undone { saved: :replaced }
+  expect holds(older, backup: current)
+  expect io.list_names("bay") == ["pattern.txt", "pattern.txt.bak"]
+}
+
+test "an undo to the same rods writes nothing" {
+  respelled = "tier 2\n1 l35\n"
+  io.save("bay/pattern.txt.bak", respelled)
+  writes = Disk.write_at.calls.size
+  expect undo_now() == Undone { saved: :unchanged }
+  expect holds(current, backup: respelled) and Disk.write_at.calls.size == writes
+}
+
+test "an undo copies a damaged pattern apart, and the backup stays" {
+  io.save("bay/pattern.txt", "tier")
+  expect undo_now() == Undone { saved: :mended }
+  expect holds(older, backup: older) and bytes_in("pattern.txt.damaged") == "tier".bytes
+}
+
+test "an undo is refused if either file has changed since it was read" {
+  (seen, backup) = (read_pattern("bay"), read_backup("bay"))
+  (pattern_now, backup_now) = each((newer, older), (current, newer))
+  io.save("bay/pattern.txt", pattern_now)
+  io.save("bay/pattern.txt.bak", backup_now)
+
+  expect put_back("bay", seen, backup, approved(older)) fails io.Error { reason: :changed, .. }
+  expect holds(pattern_now, backup: backup_now)
+}
+
+// The harm to avoid: the pattern that's wanted back, or the one that it replaces, is in no file.
+test "a power cut at any point of an undo loses neither pattern" {
+  cut_after = each(0..=30)
+  Disk.power_loss_after = cut_after
+  undone = some(undo_now()) catch _ { none }
+  Disk.restart(each(0..10))
+
+  // So no step of the undo was left out.
+  if cut_after == 30 { expect undone == Undone { saved: :replaced } }
+
+  is_set_aside = holds(older, backup: older) and bytes_in("pattern.txt.undone") == current.bytes
+  expect holds(older, backup: current)
+    or (undone != Undone { saved: :replaced } and is_set_aside)
+    or (undone is none and holds(current, backup: older))
+}
+
+test "an undo doesn't replace a read-only pattern" {
+  file_details.chmod("bay/pattern.txt", 0o444)
+  expect undo_now() fails io.Error { reason: :denied, .. }
+  expect holds(current, backup: older) and bytes_in("pattern.txt.undone") is none
+}
+
+test "a read-only backup is put back, and the old pattern stays beside it with its permissions" {
+  file_details.chmod("bay/pattern.txt", 0o640)
+  file_details.chmod("bay/pattern.txt.bak", 0o444)
+  expect undo_now().backup_problem is some(io.Error { reason: :denied, .. })
+  expect holds(older, backup: older) and bytes_in("pattern.txt.undone") == current.bytes
+  expect details_of("bay/pattern.txt.undone").mode == 0o640
+}
+
+// The harm to avoid: an undo shows a pattern to someone new, or hides it from a colleague.
+test "after an undo, both files have the pattern's permissions, or the backup's if it was missing" (
+  access: Access?,
+  backup_access: Access,
+) {
+  grant("bay/pattern.txt.bak", backup_access)
+  if access is some(had) { grant("bay/pattern.txt", had) } else { io.remove("bay/pattern.txt") }
+  expected = access_to(if access is none { "bay/pattern.txt.bak" } else { "bay/pattern.txt" })
+
+  _ = undo_now()
+  expect holds(older, backup: if access is none { older } else { current })
+  expect access_to("bay/pattern.txt") == expected and access_to("bay/pattern.txt.bak") == expected
+}
+
+test "a power cut at any point of an undo leaves no private pattern for others to read" {
+  io.save_private("bay/pattern.txt", current)
+  io.save_private("bay/pattern.txt.bak", older)
+  if each(false, true) { io.remove("bay/pattern.txt") }
+  cut_after = each(0..=30)
+  Disk.power_loss_after = cut_after
+  is_done = (undo_now().backup_problem is none) catch _ { false }
+  Disk.restart(each(0..10))
+
+  if cut_after == 30 { expect is_done }  // So no step of the undo was left out.
+  for name in io.list_names("bay") {
+    expect details_of("bay/{name}").mode == 0o600 or io.read("bay/{name}").is_empty()
+  }
+}
+
+test "an undo doesn't set the old pattern aside in another of the bay's files" {
+  for name in ["stacks.csv", "bridge.csv", "pattern.txt.damaged"] { io.save("bay/{name}", name) }
+  name = each(io.list_names("bay"))
+  had = io.read_text("bay/{name}")
+  if each(false, true) {
+    file_details.make_hard_link("bay/{name}", "bay/pattern.txt.undone")
+  } else {
+    io.rename("bay/{name}", "bay/pattern.txt.undone")
+    file_details.make_symlink("pattern.txt.undone", "bay/{name}")
+  }
+
+  expect undo_now() fails io.Error { reason: :link, .. }
+  expect holds(current, backup: older) and io.read_text("bay/{name}") == had
+}
+
+test "an undo follows the links of a pattern and a backup that are kept elsewhere in the folder" {
+  io.make_folders("bay/kept")
+  io.rename("bay/pattern.txt", "bay/kept/pattern.txt")
+  io.rename("bay/pattern.txt.bak", "bay/kept/pattern.txt.bak")
+  file_details.make_symlink("kept/pattern.txt", "bay/pattern.txt")
+  file_details.make_symlink("kept/pattern.txt.bak", "bay/pattern.txt.bak")
+
+  expect undo_now() == Undone { saved: :replaced }
+  expect bytes_in("kept/pattern.txt") == older.bytes
+  expect bytes_in("kept/pattern.txt.bak") == current.bytes
+}
