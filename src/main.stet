@@ -1,8 +1,8 @@
-// lash BAY [--resume DRAFT | --sheet]
+// lash BAY [--resume DRAFT | --sheet | --undo]
 //
 // Opens a bay's lashing pattern in the user's editor until every rod in it can be rigged. Then it
 // saves the pattern, and prints a count of its rods. With --sheet, it only prints the saved pattern
-// for the gang.
+// for the gang. With --undo, it puts the backup back, and prints that count.
 import cli
 import file_changes
 import io
@@ -53,9 +53,16 @@ claim before user.any_editor(shown, _, _) {
 claim before user.any_editor(_, _, _) { not was_sound() }
 
 // Each of these claims what it prints.
-claim never uses io.write_stdout except [run, print_sheet]
+claim never uses io.write_stdout except [run, print_sheet, undo]
 
-claim never uses files except [files.read, store.save, save_draft, stamp_draft, user.any_editor]
+claim never uses files except [
+  files.read,
+  store.save,
+  store.put_back,
+  save_draft,
+  stamp_draft,
+  user.any_editor,
+]
 
 // The text that the planner last closed is sound, by the latest reading of the tables.
 spec fn was_sound() -> Bool {
@@ -69,7 +76,10 @@ data Options {
   bay: cli.File,      // the bay's folder, which has stacks.csv and bridge.csv
   resume: cli.File?,  // open this draft in place of the saved pattern
   sheet: Bool,        // print the saved pattern for the gang, and edit nothing
-} where not sheet or resume is none, "--sheet can't be used with --resume"
+  undo: Bool,         // make pattern.txt.bak the saved pattern again, and print its count
+}
+  where not undo or (not sheet and resume is none), "--undo can't be used with --sheet or --resume",
+    not sheet or resume is none, "--sheet can't be used with --resume"
 
 Options is cli.Cli { bay as "BAY", resume as "--resume DRAFT" }
 
@@ -261,6 +271,14 @@ fn report_stop(stop: Stop) -> u8 {
   }
 }
 
+fn print_count(approved: Approved) -> u8 {
+  io.write_stdout(gang.report(approved)) catch e {
+    return report(3, "the pattern is saved, but its count couldn't be printed: {e.unquoted()}")
+  }
+
+  0
+}
+
 fn run(options: Options) -> u8 {
   claim after edit_and_save(_, _) failed { keep called }
 
@@ -282,11 +300,7 @@ fn run(options: Options) -> u8 {
     return exit_code
   }
 
-  io.write_stdout(gang.report(approved)) catch e {
-    return report(3, "the pattern is saved, but its count couldn't be printed: {e.unquoted()}")
-  }
-
-  0
+  print_count(approved)
 }
 
 // The ways for the saved pattern to be unfit for the gang.
@@ -342,12 +356,79 @@ fn print_sheet(folder: Path, bay_name: Str) -> u8 {
   0
 }
 
+// The ways for an undo to be refused.
+type NoUndo = no_backup | damaged | unriggable(errors: List<Text>) | overtaken
+
+fn describe_undo(folder: Path, undone: store.Undone) -> Text {
+  done = "put back the previous pattern"
+  if undone.backup_problem is some(problem) {
+    return "{done}, and the one that it replaced is in {store.undone_path(folder).display()}, "
+      + "since the backup couldn't be written ({problem.unquoted()})"
+  }
+
+  match undone.saved {
+    :first => done
+    :replaced => "{done}, and the one that it replaced is in {store.backup_path(folder).display()}"
+    :mended => "{done}, and the damaged file is in {store.damaged_path(folder).display()}"
+    :unchanged => describe_save(folder, :unchanged)
+  }
+}
+
+// The stow may have changed since the backup was the saved pattern, so it's approved afresh.
+fn put_back_previous(folder: Path) -> Approved {
+  bay = store.read_bay(folder)
+  backup = store.read_backup(folder)
+  bytes = backup.bytes else fail NoUndo.no_backup
+  previous = read_saved(bytes.utf8_lossy()) else fail NoUndo.damaged
+  approved = approve(bay, previous) catch rejected {
+    fail NoUndo.unriggable(describe_faults(bay, rejected.faults))
+  }
+
+  seen = store.read_pattern(folder)
+  undone = store.put_back(folder, seen, backup, approved) catch io.Error { reason: :changed, .. } {
+    fail NoUndo.overtaken
+  }
+
+  tell(describe_undo(folder, undone))
+  approved
+}
+
+fn report_no_undo(reason: NoUndo) -> u8 {
+  match reason {
+    :no_backup => report(2, "there's no backup, so nothing was undone")
+    :damaged => report(2, "pattern.txt.bak is damaged or cut short, so nothing was undone")
+    :unriggable(errors) => report(
+      1,
+      "these rods in the backup can't be rigged, so nothing was undone:\n  {errors.join("\n  ")}",
+    )
+    :overtaken => report(1, "someone else changed the pattern meanwhile, so nothing was undone")
+  }
+}
+
+fn undo(folder: Path) -> u8 {
+  approved = put_back_previous(folder) catch e {
+    return match e {
+      NoUndo(reason) => report_no_undo(reason)
+      BadTable(bad) => report_bad_table(bad)
+      io.Error(problem) => report(2, problem.unquoted())
+      store.Unconfirmed { problem } =>
+        report(2, "the undo may not have finished ({problem.unquoted()}). It's safe to try again")
+    }
+  }
+
+  print_count(approved)
+}
+
 fn main() -> u8 {
   options = cli.read<Options>("lash") catch e { return cli.report(e) }
   if options.sheet { return print_sheet(options.bay.path(), options.bay.text()) }
 
   // A signal makes the editing or the save fail, so that the edits are kept before it ends the run.
-  (exit_code, received) = sockets.until_signal([:int, :term, :hup], 5s, () => run(options))
+  // An undo that has replaced the pattern gets to finish.
+  (exit_code, received) = sockets.until_signal([:int, :term, :hup], 5s, () => {
+    if options.undo { undo(options.bay.path()) } else { run(options) }
+  })
+
   if received is some(signal) { Signals.exit_with_signal(signal) }
   exit_code
 }

@@ -903,3 +903,198 @@ test "a sheet that's printed during a save is that of the old pattern or the new
     expect during == earlier or during == run_command("bay --sheet")
   })
 }
+
+const mistaken_grid: Str = """
+  tier   04   02   01   03
+     4    .    .    .    .
+     3    .    .  R70    .
+     2    .    .    .    .
+     1    .    .    .    .
+
+  """
+
+const previous_grid: Str = """
+  tier   04      02   01   03
+     4    .       .    .    .
+     3  L60       .    .    .
+     2  X45 L40/R50    .    .
+     1    .       .    .    .
+
+  """
+
+const mistaken_count: Str = "  length  rods\n 4600 mm     1\n   total     1\n"
+const previous_count: Str = "  length  rods\n 2400 mm     4\n 4600 mm     1\n   total     5\n"
+const put_back_news: Str = "lash: put back the previous pattern"
+
+const swapped_line: Text =
+  "{put_back_news}, and the one that it replaced is in bay/pattern.txt.bak\n"
+
+fn with_mistake(scene: fn()) {
+  with_saved(mistaken_grid, () => {
+    write_file("bay/pattern.txt.bak", previous_grid)
+    scene()
+  })
+}
+
+fn holds(pattern: Str?, backup: Str?) -> Bool {
+  read_file("bay/pattern.txt") == pattern and read_file("bay/pattern.txt.bak") == backup
+}
+
+test "an undo puts the backup back and counts it, and a second one takes that back" with scenarios {
+  with_mistake(() => {
+    expect run_command("bay --undo")
+      == CommandResult { stdout: previous_count, stderr: swapped_line }
+    expect holds(previous_grid, backup: mistaken_grid)
+    expect run_command("bay --sheet").stdout == """
+      Rigging sheet for bay
+      {sheet_columns}
+         04     2       port     45  2400 mm
+         04     2  starboard     45  2400 mm
+         04     3       port     60  4600 mm
+         02     2       port     40  2400 mm
+         02     2  starboard     50  2400 mm
+
+      {previous_count}
+      """
+
+    expect run_command("bay --undo")
+      == CommandResult { stdout: mistaken_count, stderr: swapped_line }
+    expect holds(mistaken_grid, backup: previous_grid)
+  })
+}
+
+test "an undo makes a missing pattern again" with scenarios {
+  with_mistake(() => {
+    backup = "tier      02   01\n   2 L44/R45    .\n   1       .  R10\n"
+    scenarios.remove_file("bay/pattern.txt")
+    write_file("bay/pattern.txt.bak", backup)
+    write_file("bay/stacks.csv", "stack,height\n02,2\n01,1\n")
+    write_file(
+      "bay/bridge.csv",
+      "{bridge_heading}\na,02,2,30,44,2400\nb,02,2,45,60,3100\nc,01,1,10,30,1000\n",
+    )
+
+    expect run_command("bay --undo") == CommandResult {
+      stdout: "  length  rods\n 1000 mm     1\n 2400 mm     1\n 3100 mm     1\n   total     3\n",
+      stderr: "{put_back_news}\n",
+    }
+
+    expect holds(backup, backup)
+  })
+}
+
+test "an undo replaces a damaged pattern, even one that shows the backup's rods" with scenarios {
+  with_mistake(() => {
+    damaged = each("", previous_grid.trim_end(), mistaken_grid.cut_text("   1 ").0)
+    write_file("bay/pattern.txt", damaged)
+
+    expect run_command("bay --undo") == CommandResult {
+      stdout: previous_count,
+      stderr: "{put_back_news}, and the damaged file is in bay/pattern.txt.damaged\n",
+    }
+
+    expect holds(previous_grid, backup: previous_grid)
+    expect read_file("bay/pattern.txt.damaged") == damaged
+  })
+}
+
+test "an undo to the same rods, however they're spelled, only prints the count" with scenarios {
+  with_saved(previous_grid, () => {
+    respelled = "tier 04 02 01 03\n4 . . . .\n3 l60 . . .\n2 R45/L45 r50/l40 . .\n1 . . . .\n"
+    write_file("bay/pattern.txt.bak", respelled)
+
+    expect run_command("bay --undo")
+      == CommandResult { stdout: previous_count, stderr: "lash: bay/pattern.txt is unchanged\n" }
+    expect holds(previous_grid, backup: respelled)
+  })
+}
+
+test "an undo lays the backup out on the stow as it is now" with scenarios {
+  with_mistake(() => {
+    write_file("bay/stacks.csv", "stack,height\n06,1\n02,2\n04,3\n")
+    expect run_command("bay --undo").stdout == previous_count
+    expect read_file("bay/pattern.txt") == """
+      tier   06      02   04
+         3    .       .  L60
+         2    . L40/R50  X45
+         1    .       .    .
+
+      """
+  })
+}
+
+test "a missing or damaged backup isn't put back, and a bad table is refused first" with scenarios {
+  with_mistake(() => {
+    backup: Str? = each(
+      none,
+      some(previous_grid.cut_text("   2 ").0),
+      some(previous_grid.trim_end()),
+      some(previous_grid.replace("X45", "L45/L50")[..]),
+      some(""),
+    )
+
+    scenarios.remove_file("bay/pattern.txt.bak")
+    if backup is some(text) { write_file("bay/pattern.txt.bak", text) }
+    reason = if backup is none {
+      "there's no backup"
+    } else {
+      "pattern.txt.bak is damaged or cut short"
+    }
+
+    expect run_command("bay --undo")
+      == CommandResult { exit_code: 2, stderr: "lash: {reason}, so nothing was undone\n" }
+    expect run_command("bay --sheet").stdout == """
+      Rigging sheet for bay
+      {sheet_columns}
+         01     3  starboard     70  4600 mm
+
+      {mistaken_count}
+      """
+
+    write_file("bay/bridge.csv", cut_bridge)
+    expect run_command("bay --undo") == CommandResult { exit_code: 2, stderr: too_short(7) }
+    expect holds(mistaken_grid, backup)
+  })
+}
+
+test "a backup with rods that can't be rigged now is neither put back nor counted" with scenarios {
+  with_mistake(() => {
+    write_file("bay/stacks.csv", bay_22_stacks.replace("04,3", "04,2"))
+    write_file("bay/bridge.csv", crossed_bridge.replace("02,2,35", "02,2,45"))
+    pattern: Str? = each(none, some(""), some(mistaken_grid), some(previous_grid))
+    scenarios.remove_file("bay/pattern.txt")
+    if pattern is some(text) { write_file("bay/pattern.txt", text) }
+
+    stderr = """
+      lash: these rods in the backup can't be rigged, so nothing was undone:
+        stack 04, tier 3, L60: the stack is only loaded to tier 2
+        stack 02, tier 2, L40: no eye reaches it at 40 degrees (eye 02-low reaches 45 to 50)
+
+      """
+
+    expect run_command("bay --undo") == CommandResult { exit_code: 1, stderr }
+    expect holds(pattern, backup: previous_grid)
+  })
+}
+
+test "--undo is in the help, and goes with no other option" with scenarios {
+  with_mistake(() => {
+    expect run_command("--help").stdout.contains("--undo")
+
+    others = each("--sheet", "--resume missing", "--sheet --resume missing")
+    run = run_command("{each("bay", "missing")} --undo {others}")
+    expect run.exit_code == 2 and run.stdout == ""
+    expect run.stderr.contains("--undo can't be used with")
+    expect holds(mistaken_grid, backup: previous_grid)
+  })
+}
+
+test "an undo whose count can't be printed is reported, and stays done" with scenarios {
+  with_mistake(() => {
+    planner = start_command("bay --undo")
+    planner.close_output()
+    expect planner.wait_for_exit(1m) == 3
+    expect planner.stderr().starts_with(swapped_line)
+    expect holds(previous_grid, backup: mistaken_grid)
+  })
+}
