@@ -1098,3 +1098,124 @@ test "an undo whose count can't be printed is reported, and stays done" with sce
     expect holds(previous_grid, backup: mistaken_grid)
   })
 }
+
+// The backup's pattern has been put back, and the one that it replaced is in a file.
+fn is_undone() -> Bool {
+  is_set_aside = read_file("bay/pattern.txt.undone") == mistaken_grid
+  holds(previous_grid, backup: mistaken_grid)
+    or (holds(previous_grid, backup: previous_grid) and is_set_aside)
+}
+
+test "whenever the disk starts to fail, an undo is done or can be tried again" with scenarios {
+  run_as_written()
+  with_mistake(() => {
+    good_syncs = each(0..=12)
+    scenarios.set_disk_fault(:error_after(good_syncs), optional: true, checks_next_run: false)
+    var run = run_command("bay --undo")
+    scenarios.set_disk_fault(:ok)
+
+    // So no sync was left out.
+    if good_syncs == 12 { expect run.stderr == swapped_line }
+
+    if run.exit_code != 0 {
+      expect run.exit_code == 2 and run.stdout == ""
+      expect holds(mistaken_grid, backup: previous_grid)
+        or (run.stderr.contains("may not have finished") and is_undone())
+
+      run = run_command("bay --undo")
+    }
+
+    expect run.exit_code == 0 and run.stdout == previous_count
+    expect is_undone()
+  })
+}
+
+test "if only the backup can't be written, an undo says where the old pattern is" with scenarios {
+  with_mistake(() => {
+    scenarios.main_host().run_function(() => file_details.chmod("bay/pattern.txt.bak", 0o444))
+    expect run_command("bay --undo") == CommandResult {
+      stdout: previous_count,
+      stderr: "{put_back_news}, and the one that it replaced is in bay/pattern.txt.undone, "
+        + "since the backup couldn't be written (bay/pattern.txt.bak: access is denied)\n",
+    }
+
+    expect is_undone()
+  })
+}
+
+test "whenever a signal comes, an undo changes neither file or swaps them" with scenarios {
+  run_as_written()
+  with_mistake(() => {
+    planner = start_command("bay --undo")
+    operation = each(1..=150)
+    (_, paused) = sim.pause_at_file_operation(
+      operation,
+      1s,
+      () => planner.wait_for_exit(1m),
+      _ => planner.signal(:term),
+    )
+
+    if operation == 1 { expect paused is not none }
+    if operation == 150 { expect paused is none }  // So no operation was left out.
+    expect holds(mistaken_grid, backup: previous_grid)
+      or holds(previous_grid, backup: mistaken_grid)
+  })
+}
+
+// One is paused at each file operation in turn, while the other runs.
+test "of an undo and a save at once, neither loses the other's work" with scenarios {
+  run_as_written()
+  with_bay([Turn { typed: new_grid }], () => {
+    write_file("bay/pattern.txt.bak", second_grid)
+    is_undo_paused = each(false, true)
+    commands = if is_undo_paused { ("bay --undo", "bay") } else { ("bay", "bay --undo") }
+    operation = each(1..=150)
+    (first, paused) = sim.pause_at_file_operation(
+      operation,
+      5s,  // After 10s, a wait for the lock is logged.
+      () => run_command(commands.0),
+      _ => run_command(commands.1),
+    )
+
+    if operation == 150 { expect paused is none }  // So no operation was left out.
+    second = paused else return
+    (undoer, planner) = if is_undo_paused { (first, second) } else { (second, first) }
+    second_count = "  length  rods\n 2400 mm     2\n   total     2\n"
+    if undoer.exit_code != 0 {
+      stderr = "lash: someone else changed the pattern meanwhile, so nothing was undone\n"
+      expect undoer == CommandResult { exit_code: 1, stderr } and planner.exit_code == 0
+      expect holds(new_grid, backup: old_grid)
+    } else if planner.exit_code != 0 {
+      expect undoer.stdout == second_count and holds(second_grid, backup: old_grid)
+      expect planner.exit_code == 1 and drafts_named_in(planner.stderr) == [new_grid]
+    } else if undoer.stdout == second_count {
+      expect holds(new_grid, backup: second_grid)
+    } else {
+      expect undoer.stdout == "  length  rods\n 2400 mm     1\n   total     1\n"
+      expect holds(old_grid, backup: new_grid)
+    }
+  })
+}
+
+test "of two undos at once, one is refused or the second takes the first back" with scenarios {
+  run_as_written()
+  with_mistake(() => {
+    operation = each(1..=150)
+    (first, paused) = sim.pause_at_file_operation(
+      operation,
+      10s,
+      () => run_command("bay --undo"),
+      _ => run_command("bay --undo"),
+    )
+
+    if operation == 150 { expect paused is none }  // So no operation was left out.
+    second = paused else return
+    outcomes = [(first.exit_code, first.stdout), (second.exit_code, second.stdout)].sorted()
+    if holds(previous_grid, backup: mistaken_grid) {
+      expect outcomes == [(0, previous_count), (1, "")]
+    } else {
+      expect holds(mistaken_grid, backup: previous_grid)
+      expect outcomes == [(0, previous_count), (0, mistaken_count)]
+    }
+  })
+}

@@ -71,6 +71,14 @@ code=0
 "$PROGRAM" bay --sheet > /dev/full 2> err || code=$?
 test "$code" = 3
 
+# An undo brings the single rods back, and a second one the pairs.
+"$PROGRAM" bay --undo > undone
+printf '  length  rods\n 1000 mm  9900\n   total  9900\n' | diff - undone
+cmp draft bay/pattern.txt
+"$PROGRAM" bay --undo > undone
+cmp out undone
+cmp draft bay/pattern.txt.bak
+
 # Once the bay is unloaded, every rod has an error.
 sed 's/,99$/,0/' bay/stacks.csv > unloaded
 cat unloaded > bay/stacks.csv
@@ -79,3 +87,8 @@ code=0
 test "$code" = 1
 test ! -s sheet
 test "$(grep -c 'the stack is empty' err)" = 19800
+code=0
+"$PROGRAM" bay --undo > undone 2> err || code=$?
+test "$code" = 1
+test ! -s undone
+test "$(grep -c 'the stack is empty' err)" = 9900

@@ -76,3 +76,15 @@ EDITOR='cp mine' "$PROGRAM" bay > out
 diff first bay/pattern.txt.bak
 test ! -s bay/pattern.txt.damaged
 test "$(ls -l bay/pattern.txt* | grep -c '^-rw-r-----')" = 3
+
+# An undo swaps the two files, and makes a lost pattern again, with the same permissions.
+EDITOR='cp theirs' "$PROGRAM" bay > out
+cp bay/pattern.txt mistake
+"$PROGRAM" bay --undo > out
+diff first bay/pattern.txt
+diff mistake bay/pattern.txt.bak
+rm bay/pattern.txt
+"$PROGRAM" bay --undo > out
+diff mistake bay/pattern.txt
+test ! -e bay/pattern.txt.undone
+test "$(ls -l bay/pattern.txt* | grep -c '^-rw-r-----')" = 3
