@@ -52,6 +52,18 @@ claim before user.any_editor(shown, _, _) {
 // A sound grid is never reopened.
 claim before user.any_editor(_, _, _) { not was_sound() }
 
+// What an undo puts back is the whole pattern in that bay's backup, approved against its tables.
+claim before store.put_back(folder, seen, backup, approved) {
+  last store.read_bay(folder) returned bay
+    and last store.read_pattern(folder) returned pattern_file
+    and last store.read_backup(folder) returned backup_file
+    and seen.bytes == pattern_file.bytes
+    and backup.bytes == backup_file.bytes
+    and backup.bytes is some(bytes)
+    and read_saved(bytes.utf8_lossy()) == some(approved.pattern)
+    and approved.bay == bay
+}
+
 // Each of these claims what it prints.
 claim never uses io.write_stdout except [run, print_sheet, undo]
 
@@ -376,6 +388,11 @@ fn describe_undo(folder: Path, undone: store.Undone) -> Text {
 
 // The stow may have changed since the backup was the saved pattern, so it's approved afresh.
 fn put_back_previous(folder: Path) -> Approved {
+  // An undo that's refused hasn't touched pattern.txt.
+  claim if not succeeds and not fails store.Unconfirmed { .. } {
+    file_changes.Snapshot.replace_if_unchanged never called
+  }
+
   bay = store.read_bay(folder)
   backup = store.read_backup(folder)
   bytes = backup.bytes else fail NoUndo.no_backup
@@ -406,6 +423,15 @@ fn report_no_undo(reason: NoUndo) -> u8 {
 }
 
 fn undo(folder: Path) -> u8 {
+  // The count that's printed is that of the pattern that was put back.
+  claim before io.write_stdout(printed) {
+    any store.put_back(_, _, _, approved) returned _ { printed == gang.report(approved).bytes }
+  }
+
+  claim if result == 0 { store.put_back returned _ and io.write_stdout returned _ }
+  claim never uses files except [files.read, store.put_back]
+  claim never uses programs
+
   approved = put_back_previous(folder) catch e {
     return match e {
       NoUndo(reason) => report_no_undo(reason)

@@ -44,6 +44,11 @@ spec fn is_place_for(copy_path: Path, file: [u8], folder: Path) -> Bool {
   copy_path == if is_whole(file) { backup_path(folder) } else { damaged_path(folder) }
 }
 
+// An undo first copies either kind to a file that isn't the backup.
+spec fn is_place_aside(copy_path: Path, file: [u8], folder: Path) -> Bool {
+  copy_path == if is_whole(file) { undone_path(folder) } else { damaged_path(folder) }
+}
+
 // The folder and the name that a save would write, even through a link to a missing file.
 fn destination(path: Path) -> (Int, Int, Text) {
   file_details.with_parent(file_details.resolve_link(path), (parent, name) => {
@@ -177,6 +182,59 @@ fn move_undone_to_backup(folder: Path, old_text: [u8]) {
 // A plain save would write over the backup first, and so lose the very pattern that's wanted if it
 // went no further. Here the old pattern waits in another file until pattern.txt has been replaced.
 pub fn put_back(folder: Path, seen: Snapshot, backup: Snapshot, approved: Approved) -> Undone {
+  // What's replaced is the old file, and only once its bytes are safely copied.
+  claim before Snapshot.replace_if_unchanged(replaced, path, _, _) {
+    path == pattern_path(folder)
+      and replaced.bytes == seen.bytes
+      and if seen.bytes is some(old_text) {
+        any io.save_private(to, contents) returned _ {
+          is_place_aside(to, old_text, folder) and contents == old_text
+        }
+      }
+  }
+
+  // It's replaced by the approved pattern, unless it has those rods, and then nothing is written.
+  claim before Snapshot.replace_if_unchanged(_, _, text, _) {
+    is_print_of(text, approved.pattern) and not already_has(seen, approved.pattern)
+  }
+
+  claim before io.save_private(_, _) { not already_has(seen, approved.pattern) }
+  claim if succeeds {
+    Snapshot.replace_if_unchanged returned _ or already_has(seen, approved.pattern)
+  }
+
+  // The harm to avoid: the backup is written over before its pattern is safely in pattern.txt, or
+  // with a damaged file, or the old pattern's only copy is removed.
+  claim before io.save_private(to, contents) {
+    seen.bytes is some(old_text)
+      and contents == old_text
+      and (is_place_aside(to, old_text, folder)
+        or (to == backup_path(folder)
+          and is_whole(old_text)
+          and Snapshot.replace_if_unchanged returned _))
+  }
+
+  claim before io.remove(path, _) {
+    path == undone_path(folder)
+      and any io.save_private(to, _) returned _ { to == backup_path(folder) }
+  }
+
+  // Any failure but `Unconfirmed` comes before pattern.txt is touched.
+  claim if fails io.Error { .. } { Snapshot.replace_if_unchanged never called }
+
+  claim before io.save_private(_, _) { io.lock returned _ }
+  claim before io.open_to_write(_, create, _) { not create }
+  claim never uses files except [
+    files.read,
+    file_details.with_parent,
+    io.lock,
+    io.open_to_write,
+    io.save_private,
+    io.remove,
+    file_details.copy_permissions,
+    Snapshot.replace_if_unchanged,
+  ]
+
   _lock = io.lock("{folder}/")
   if read_backup(folder).bytes != backup.bytes { fail io.error(backup_path(folder), :changed) }
   backup_file = io.open(backup_path(folder))
