@@ -3,7 +3,7 @@
 Opens a deck bay's lashing pattern as a grid in your editor. When you close the editor, it checks
 each rod against the bridge's eyes and the stacks' loaded heights, and reopens the grid with any
 errors under their rows. A sound pattern is saved, and its rods are counted by length for the gang.
-`--sheet` tells them which rod goes where.
+`--sheet` tells them which rod goes where, and `--undo` takes back the last save.
 
 ## Try it
 
@@ -83,6 +83,23 @@ The pattern is checked against the tables as they are now. If any rod can't be r
 sheet, each such rod's error goes to standard error, and the exit code is 1. It's 2 for a bad table,
 a pattern.txt that's missing or damaged, or `--resume`, and 3 if only the printing failed.
 
+## Undoing a save
+
+`lash BAY --undo` makes the pattern in pattern.txt.bak the saved pattern again, and prints its count.
+It needs no editor and asks nothing. The pattern that it replaces becomes the backup, so a second
+undo brings that back. If pattern.txt is missing or damaged, the backup stays as it is, and a damaged
+file goes to pattern.txt.damaged. If pattern.txt is whole and already has the backup's rods, nothing
+is written.
+
+The backup is checked against the tables as they are now. If any of its rods can't be rigged, each
+one's error is printed, nothing is undone, and the exit code is 1. It's also 1 if someone else saves
+just then. It's 2 for a bad table, a backup that's missing or damaged, other trouble with a file, or
+`--sheet` or `--resume`, and 3 if only printing the count failed.
+
+The old pattern waits in pattern.txt.undone until the backup's is safely in pattern.txt. So if a
+power cut or a failing disk stops an undo, both are still there, and that file may be left behind.
+If lash says that the undo may not have finished, pattern.txt may be either one, so run it again.
+
 ## A bay's folder
 
 | File | What's in it |
@@ -92,8 +109,9 @@ a pattern.txt that's missing or damaged, or `--resume`, and 3 if only the printi
 | pattern.txt | the saved grid, which lash writes |
 | pattern.txt.bak | the last whole pattern before it |
 | pattern.txt.damaged | the last damaged pattern.txt that was replaced |
+| pattern.txt.undone | the pattern that an undo was replacing, if it couldn't finish |
 
-When either copy is written, it gets pattern.txt's permissions, whatever an older copy had.
+When a copy is written, it gets pattern.txt's permissions, whatever an older copy had.
 
 A `length_mm` below 1000 is refused, in any row, since it may be a number that was cut short. Other
 cuts in a table can go unnoticed, and a table needs no last line break.
@@ -108,14 +126,14 @@ These take the bay to be whatever was read from its two tables.
 - A sound grid is never reopened, and goes on to the save. That can still fail. If it succeeds, it
   has written the pattern, unless the file was whole and already had the same rods. In that case the
   backup is left alone too.
-- The pattern that's saved is the one in the text that the planner last closed, with no typed rod
-  left out, moved or added. It was checked against tables that were read after the editor closed.
+- The pattern that editing saves is the one in the text that the planner last closed, with no typed
+  rod left out, moved or added. It was checked against tables that were read after the editor closed.
 - A pattern has at most one rod each way for each container, so no casting gets two pulling the same
   way.
 - A printed grid reads back as the same pattern, cell for cell, pairs included.
-- The old pattern.txt is copied before it's replaced: to the backup if it was found whole, and else
-  to pattern.txt.damaged alone. The old file is the one that was read before the editor first opened,
-  and Stet's library is trusted to replace no other.
+- The old pattern.txt is copied before editing replaces it: to the backup if it was found whole, and
+  else to pattern.txt.damaged alone. The old file is the one that was read before the editor first
+  opened, and Stet's library is trusted to replace no other.
 - Laying a saved pattern out on a changed stow drops no rod, and moves none.
 - The count is that of the saved pattern. It has each rod once, under the length in the first row of
   the bridge's table that reaches it, with the lengths from the shortest up, and then the total.
@@ -130,11 +148,18 @@ These take the bay to be whatever was read from its two tables.
 - The sheet's list of rods has each saved rod exactly once and no other, with the length that it's
   counted under. Stacks are in the order of stacks.csv, each from its lowest tier up, with port
   before starboard. Writing that list out as lines is only tested.
+- An undo that succeeds has written exactly the rods of the whole backup that it read, unless
+  pattern.txt was whole and already had them, and then it writes nothing. Each can be rigged by the
+  tables that were read in that run, and the count is of those rods. `--undo` runs no editor.
+- An undo that's refused doesn't write pattern.txt. That covers every failure but one in writing
+  pattern.txt itself, when lash says that the undo may not have finished.
+- An undo copies the old pattern.txt before it replaces it. It writes the backup only after that,
+  and never with a damaged file.
 
 ## What's only tested
 
-- Reading the two tables, the names of a bay's files, and that neither copy is linked to another.
-- The permissions of the backup and the damaged copy.
+- Reading the two tables, the names of a bay's files, and that no copy is linked to another.
+- The permissions of the copies, and of a pattern.txt that an undo makes again.
 - Putting the text that the editor first opens together, and noticing a pattern that's damaged or
   cut short.
 - That a refreshed `#top` line has the right heights, and nothing else.
@@ -142,8 +167,10 @@ These take the bay to be whatever was read from its two tables.
 - The errors' wording and places, and that a reopened grid has all that was typed.
 - How a line of the count is written, the sheet's layout, and the exit codes.
 - That a pattern which can be rigged does get its sheet, and that a refusal names every bad rod.
+- That a backup which can be rigged does get put back, and that the old pattern then becomes the
+  backup.
 - Writing a draft and resuming it. That includes noticing that the saved pattern has changed since,
   and holding the draft back until its planner confirms.
-- Two or three planners at once, a sheet during a save, a failing disk, a signal, and a power cut
-  during a save or after a draft.
+- Two or three planners at once, a sheet or an undo during a save, two undos at once, a failing disk,
+  a signal, and a power cut during a save or an undo, or after a draft.
 - The largest bay, of 100 stacks and 99 tiers, with a pair on every container.
