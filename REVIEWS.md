@@ -30,3 +30,59 @@ the first four, which are now rules in NOTES.md and README.md. The cut length, t
 
 A pattern.txt that an earlier version saved with tier 1 above other rows could be cut after that row
 and pass for whole. That ends with the first save that changes one of its rods.
+
+## Second review, 2027-01-07, after pairs, `--sheet` and `--undo`
+
+Ran the built program about 4,000 times against a separate model, with random edits, sheets, undos,
+changed tables and cut files, and 200 rounds of five saves and undos at once. Gave saves and undos a
+disk error, a `kill` and a `kill -9` at their file calls, one call at a time. None of that gave a wrong
+count or sheet, and no undo lost either pattern. Also tried vim and ed in a terminal (Ctrl-C, Ctrl-Z,
+a hangup), odd CSV, encodings, arguments, links, owners, closed outputs and the largest bay. It all
+ran as root, so refusals for lack of permission weren't tried.
+
+Two bugs were found, and neither is fixed. Both need an unusual setup.
+
+### 1. In the temporary folder, a link out of the bay is followed, and another bay's pattern is lost
+
+Input: copy examples/bay-22 to /tmp/bay-22, as README.md says, and also to /tmp/bay-26. Save `L40` at
+stack 04, tier 2 in bay-22, and `L41` there in bay-26. Run
+`ln -s ../bay-26/pattern.txt /tmp/bay-22/pattern.txt.bak`, and then save `L42` in bay-22.
+
+Right answer: the save is refused, and bay-26 is untouched. NOTES.md says that none of a bay's files
+can be a symbolic link to a file outside its folder, and its rule 7 that no saved rod is dropped
+without a word. The same link is refused, with exit code 2, if the bays aren't under /tmp.
+
+What happened: "saved", and exit code 0. bay-26's pattern.txt now has bay-22's `L40`, its sheet tells
+the gang to rig that, and `L41` is in no file. `--undo` also overwrites the other bay's pattern, through
+a linked pattern.txt, pattern.txt.bak, pattern.txt.damaged or pattern.txt.undone.
+
+### 2. A draft replaces an empty pattern.txt with no `??` line
+
+Input: in a bay with no pattern yet, leave a draft of a sound grid, by an editor that writes it and
+exits with 1. Save a different pattern, and cut pattern.txt to 0 bytes. Then run
+`EDITOR=true lash BAY --resume DRAFT`.
+
+Right answer: the draft is held back by a `??` line, with exit code 1, as it is if 1 byte is left.
+NOTES.md says that an empty pattern.txt is damaged, and that a damaged one isn't replaced until the
+planner deletes a `??` line. Another pattern has also been saved since the draft was begun.
+
+What happened: the draft was saved and counted at once, with exit code 0. Only afterward does lash
+mention a damaged file. The backup isn't touched.
+
+### For the owner to decide
+
+Each of these was tried. They may be what you want, but could hurt a planner or the gang.
+
+| What was tried | What happens | The alternative |
+|---|---|---|
+| Deleting tier 2's line from a saved pattern.txt that has tiers 4 to 1 | It passes for whole. The sheet leaves out that tier's rods, with exit code 0, and the next save makes it the backup | Count a gap between tiers as damage, since lash never writes one |
+| A hand-written pattern.txt with tier 1 first, which is later cut at a line's end | It passes for whole too, and the sheet lacks the lost rods. A save that changes no rod doesn't put its rows in order | Count it as whole only if tier 1 is last |
+| `EDITOR=true lash BAY`, for the count, when pattern.txt is missing but there's a backup | A pattern with no rods is saved, and gets a sheet. The next save writes it over the only real pattern, in the backup | Mention the backup, and hold the empty grid back |
+| A full disk just as a save writes pattern.txt | Nothing is saved, but the backup has already been replaced. `--undo` then says "is unchanged", and the earlier pattern is gone | Keep the backup until the save has succeeded, as an undo does |
+| Killing an undo just after it has replaced pattern.txt, and running it again | "is unchanged". The replaced pattern is only in pattern.txt.undone, which lash doesn't mention, and a later undo removes it | Name that file, or finish moving it to the backup |
+| `--undo` when both files have the same rod, whose container has gone | Refused with exit code 1, where the ticket says "is unchanged" and 0. This is an open question in NOTES.md | Say that it's unchanged, as well as listing the rod |
+| `EDITOR=vim lash BAY > count` | The editor's screen goes into the file, ahead of the count, and the planner sees no grid | Give the editor the terminal, or refuse |
+| A length of 12000 at the end of bridge.csv, cut to 1200 | The gang is counted a 1200 mm rod. README.md warns that such cuts can go unnoticed | Require a last line break |
+| Resuming one bay's draft in another bay, when neither has a pattern yet | It's saved there with no warning, if its rods fit | Put the bay in the draft's stamp |
+| pattern.txt linked to a file of mode 644 in a private subfolder | The backup gets mode 644 in the bay's own folder, where others can read it, despite rule 8's intent | Keep such a copy private |
+| pattern.txt linked to stacks.csv, and then `--undo` | The table is taken for a damaged pattern and replaced. Its text goes to pattern.txt.damaged | Refuse, as for a copy that's linked to a table |
