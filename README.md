@@ -118,54 +118,71 @@ cuts in a table can go unnoticed, and a table needs no last line break.
 
 ## What's proved
 
-These take the bay to be whatever was read from its two tables.
+These rules start from what lash has read from the two tables, and from whether it found a pattern
+file whole or damaged. They also assume that none of a bay's files is a link to another file that
+matters, such as another bay's pattern.
 
-- A grid is accepted exactly when it's sound. That is, all but its blank lines and comments spell a
-  pattern; it has a column for each stack and a row for each loaded tier; and each rod has a
-  container, at or below its stack's loaded height, and an eye for its stack, tier and angle.
-- A sound grid is never reopened, and goes on to the save. That can still fail. If it succeeds, it
-  has written the pattern, unless the file was whole and already had the same rods. In that case the
-  backup is left alone too.
-- The pattern that editing saves is the one in the text that the planner last closed, with no typed
-  rod left out, moved or added. It was checked against tables that were read after the editor closed.
+Checking a grid:
+
+- A grid is accepted exactly when it's sound, which means three things. Every line is the heading, a
+  well-formed row, a comment or blank. There's a column for each stack and a row for each loaded
+  tier. And each rod is at or below its stack's loaded height, with an eye for its stack, tier and
+  angle.
 - A pattern has at most one rod each way for each container, so no casting gets two pulling the same
   way.
 - A printed grid reads back as the same pattern, cell for cell, pairs included.
-- The old pattern.txt is copied before editing replaces it: to the backup if it was found whole, and
-  else to pattern.txt.damaged alone. The old file is the one that was read before the editor first
-  opened, and Stet's library is trusted to replace no other.
 - Laying a saved pattern out on a changed stow drops no rod, and moves none.
+- Before a grid opens, its heights are refreshed from the latest reading of the tables. That adds or
+  drops no line, and changes only lines that are `#top` and numbers alone.
+
+Saving:
+
+- A sound grid is never reopened, and goes on to the save, which can still fail.
+- What's saved is the grid that the planner last closed, with no rod left out, moved or added. It was
+  checked against tables that were read after the editor closed.
+- A save that succeeds has written the pattern. The exception is a whole pattern.txt that already has
+  the same rods, and then the backup is left alone too.
+- The old pattern.txt is copied before it's replaced: to the backup if it's whole, and else only to
+  pattern.txt.damaged. So a save that then fails may already have replaced the backup.
+- What's copied is the pattern.txt that was read before the editor first opened. Stet's library is
+  trusted to refuse the save if that file has changed since.
+- The comparison that's used for a resumed draft finds exactly the cells in which two patterns
+  differ. Giving it the draft's rods, and showing the planner what it finds, are only tested.
+
+The count and the sheet:
+
 - The count is that of the saved pattern. It has each rod once, under the length in the first row of
-  the bridge's table that reaches it, with the lengths from the shortest up, and then the total.
-- The gang is never counted a rod shorter than 1000 mm.
-- Refreshing the heights adds or drops no line, and changes none but those that are `#top` and
-  numbers alone. Every grid is refreshed from the latest reading of the tables before it opens.
-- Comparing a resumed draft's pattern with the saved one finds exactly the cells that differ, of
-  those that can be read.
-- A sheet is printed only for the pattern that was read from pattern.txt, and only if each of its
-  rods can be rigged by the tables that were read in that run. `--sheet` writes no file and runs no
-  editor.
-- The sheet's list of rods has each saved rod exactly once and no other, with the length that it's
-  counted under. Stacks are in the order of stacks.csv, each from its lowest tier up, with port
-  before starboard. Writing that list out as lines is only tested.
-- An undo that succeeds has written exactly the rods of the whole backup that it read, unless
-  pattern.txt was whole and already had them, and then it writes nothing. Each can be rigged by the
-  tables that were read in that run, and the count is of those rods. `--undo` runs no editor.
-- An undo that's refused doesn't write pattern.txt. That covers every failure but one in writing
-  pattern.txt itself, when lash says that the undo may not have finished.
-- An undo copies the old pattern.txt before it replaces it. It writes the backup only after that,
-  and never with a damaged file.
+  bridge.csv that reaches it, with the lengths from the shortest up, and then the total.
+- No rod is counted as shorter than 1000 mm.
+- A sheet is printed only for the pattern in pattern.txt, and only if each of its rods can be rigged
+  by the tables that were read in that run. Printing it writes no file and runs no editor.
+- The list of rods that the sheet is made from has each saved rod exactly once and no other, with the
+  length that it's counted under. Stacks are in the order of stacks.csv, each from its lowest tier
+  up, with port before starboard. Printing that list, and the count below it, is only tested.
+
+Undoing:
+
+- An undo that succeeds has written exactly the backup's rods to pattern.txt, and the count is of
+  those rods. If pattern.txt was whole and already had them, it writes nothing.
+- It puts back only a whole backup, whose rods can all be rigged by the tables that were read in that
+  run. It runs no editor.
+- An undo that's refused doesn't write pattern.txt. "The undo may not have finished" isn't a refusal,
+  and pattern.txt may then have been replaced.
+- An undo copies the old pattern.txt first, and then replaces it. Only after both does it write the
+  backup, and never with a damaged file.
 
 ## What's only tested
 
-- Reading the two tables, the names of a bay's files, and that no copy is linked to another.
+- That each option runs the job that it names, in the bay that was given.
+- Reading the two tables, the names of a bay's files, and refusing a copy that's linked to another of
+  them.
 - The permissions of the copies, and of a pattern.txt that an undo makes again.
 - Putting the text that the editor first opens together, and noticing a pattern that's damaged or
   cut short.
 - That a refreshed `#top` line has the right heights, and nothing else.
 - The columns' widths, and which of a pair's spellings is printed.
 - The errors' wording and places, and that a reopened grid has all that was typed.
-- How a line of the count is written, the sheet's layout, and the exit codes.
+- How a line of the count is written, the sheet's layout, the messages and the exit codes.
 - That a pattern which can be rigged does get its sheet, and that a refusal names every bad rod.
 - That a backup which can be rigged does get put back, and that the old pattern then becomes the
   backup.
