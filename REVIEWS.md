@@ -86,3 +86,45 @@ Each of these was tried. They may be what you want, but could hurt a planner or 
 | Resuming one bay's draft in another bay, when neither has a pattern yet | It's saved there with no warning, if its rods fit | Put the bay in the draft's stamp |
 | pattern.txt linked to a file of mode 644 in a private subfolder | The backup gets mode 644 in the bay's own folder, where others can read it, despite rule 8's intent | Keep such a copy private |
 | pattern.txt linked to stacks.csv, and then `--undo` | The table is taken for a damaged pattern and replaced. Its text goes to pattern.txt.damaged | Refuse, as for a copy that's linked to a table |
+
+## Third review, 2027-01-07, of what the second left out
+
+Ran the built program about 47,000 times against a separate model of drafts and reopened grids: which
+drafts are held back, the differences that they list, the errors' places, the `#top` line, and that all
+that was typed is kept. Nothing differed. Tried refusals for lack of permission, as root without its
+right to override them, with 21 setups of modes, owners, groups and sticky folders, each for a save and
+an undo. No second user was used, so a colleague's files were made with `chown`. Also tried access
+lists, hard links, links within a bay, a folder replaced while the editor was open, odd spellings of
+BAY and TMPDIR, more odd CSV, piping lash into itself, the quit key, and an editor left open for 400 s.
+The largest bay with a bridge.csv of 306,900 rows got its sheet in 17 s.
+
+One small bug was found, and isn't fixed. It loses nothing. The second review's two are still open.
+
+### 1. A bay whose path ends with `/.` can be edited, but not saved or undone
+
+Input: copy examples/bay-22 to bay. Run `lash bay/.`, type `L45` at stack 04, tier 2, and close the
+editor. Or save two patterns with `lash bay`, and run `lash bay/. --undo`.
+
+Right answer: the pattern is saved, or put back, with exit code 0, since `bay/.` is the bay's folder.
+That's what happens for `bay/./`, `./bay` and, from inside it, `.`. `lash bay/. --sheet` works too.
+
+What happened: the grid opens and passes its checks, but nothing is saved, and the exit code is 2. The
+edits are kept as a draft. The undo fails in the same way, and so does `EDITOR=true lash bay/.` for the
+count. The message names no file:
+
+    lash: (an invalid path, such as one with a name that's empty, . or .., or contains a slash): the path or the operation is invalid
+
+### For the owner to decide
+
+Each of these was tried. They may be what you want, but could hurt a planner or the gang.
+
+| What was tried | What happens | The alternative |
+|---|---|---|
+| A save by a planner who may write pattern.txt but isn't in its group, as with mode 664 after a `chgrp` | It's refused, but has already replaced the backup with a private copy of pattern.txt. The earlier pattern is gone, and that copy then gets a colleague's saves and undos refused | Find out that pattern.txt can't be replaced before writing the backup |
+| `--undo` by that planner | It says that it's safe to try again, which can't help. It leaves a private pattern.txt.undone, which gets a colleague's undos refused | Refuse before writing anything |
+| Putting `# ` before a broken eye's row in bridge.csv, as one would in the grid | The `#` is read as part of the eye's name, so a rod on that eye is still accepted and counted | Skip such a row, or refuse it |
+| An editor that returns at once and leaves its window open, as some do without `--wait` | In a new bay, a pattern with no rods is saved, with exit code 0. What the planner then types goes to a temporary file that lash never reads | Say that the grid came back untouched, and mention `--wait` |
+| A stack of four containers added to stacks.csv after the save, and then `--sheet` | The sheet doesn't mention it, and the exit code is 0, so the gang leaves it unlashed. NOTES.md allows this | Name the loaded stacks and tiers that the pattern has no cell for |
+| stacks.csv cut at a line's end, or with `"` for "ditto" in a notes column on two rows running | A loaded stack drops out, and the pattern is saved without it. There's no warning unless it had rods | Warn of a stack that has eyes but isn't in stacks.csv |
+| Running `--undo` twice for one mistake, as two planners might | Both say "put back the previous pattern", and the mistake is the saved pattern again. This is an open question in NOTES.md | Print the cells that an undo changed |
+| Lowering a stack while a save waits for the folder's lock | A rod above the new height is saved and counted, with exit code 0. `--sheet` then refuses it | Read the tables again once the lock is held |
