@@ -1219,3 +1219,41 @@ test "of two undos at once, one is refused or the second takes the first back" w
     }
   })
 }
+
+const tier_3_lost: Str = "tier   04   02   01   03\n   4    .    .    .    .\n   2  L45    .    .    .\n   1    .    .    .    .\n"
+
+const tier_1_first: Str =
+  "tier   04   02   01   03\n   1    .    .    .    .\n   2  L45    .    .    .\n"
+
+test "a pattern with a lost or misplaced row has no sheet, and an undo mends it" with scenarios {
+  damaged = each(tier_3_lost, tier_1_first)
+  with_saved(damaged, () => {
+    backup = "tier 04 02 01 03\n4 . . . .\n3 . X60 . .\n2 L40 . . .\n1 . . . .\n"
+    write_file("bay/pattern.txt.bak", backup)
+    expect run_command("bay --sheet") == CommandResult {
+      exit_code: 2,
+      stderr: "lash: pattern.txt is damaged or cut short. To mend it, leave out --sheet\n",
+    }
+
+    stdout = "  length  rods\n 2400 mm     1\n 4600 mm     2\n   total     3\n"
+    expect run_command("bay --undo") == CommandResult {
+      stdout,
+      stderr: "{put_back_news}, and the damaged file is in bay/pattern.txt.damaged\n",
+    }
+
+    expect run_command("bay --undo")
+      == CommandResult { stdout, stderr: "lash: bay/pattern.txt is unchanged\n" }
+    expect read_file("bay/pattern.txt.damaged") == damaged
+  })
+}
+
+test "a backup with a lost or misplaced row isn't put back" with scenarios {
+  with_saved(crossed_grid, () => {
+    backup = each(tier_3_lost, tier_1_first)
+    write_file("bay/pattern.txt.bak", backup)
+
+    stderr = "lash: pattern.txt.bak is damaged or cut short, so nothing was undone\n"
+    expect run_command("bay --undo") == CommandResult { exit_code: 2, stderr }
+    expect holds(crossed_grid, backup)
+  })
+}
