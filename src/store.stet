@@ -6,7 +6,7 @@ import ./approval { Approved }
 import ./bay { Bay, bridge_file, stacks_file }
 import ./grid
 import ./pattern { Pattern, has_same_rods, is_same }
-import ./worksheet { fit_to_bay, read_saved }
+import ./worksheet { fit_to_bay, read_saved, runs_down }
 
 pub fn pattern_path(folder: Path) -> Path { "{folder}/pattern.txt" }
 
@@ -27,7 +27,7 @@ pub fn read_backup(folder: Path) -> Snapshot { file_changes.snapshot(backup_path
 
 spec fn is_print_of(file: [u8], pattern: Pattern) -> Bool {
   any laid_out: Pattern {
-    file == grid.print(laid_out).bytes and has_same_rods(laid_out, pattern)
+    file == grid.print(laid_out).bytes and has_same_rods(laid_out, pattern) and runs_down(laid_out)
   }
 }
 

@@ -20,13 +20,20 @@ const damage_notice: Text = """
   {hold_mark} Or else mend this grid, and then delete this line.
   """
 
+// It has a row for tier 1, which is last, and each other row is one tier above the next.
+pub spec fn runs_down(pattern: Pattern) -> Bool {
+  rows = pattern.rows
+  rows.size > 0
+    and rows[rows.size - 1].tier == 1
+    and every at in 1..rows.size { rows[at - 1].tier == rows[at].tier + 1 }
+}
+
 // Gives the pattern a cell for every container. The stow may have changed since it was saved, so
 // the grid also stretches to any rod that's now outside it, for the planner to take off.
-// Its rows run from the top down to tier 1.
 pub fn fit_to_bay(bay: Bay, saved: Pattern) -> Pattern {
   // No saved rod is dropped or moved, and none is made up.
   claim has_same_rods(result, saved)
-  claim covers(result, bay)
+  claim covers(result, bay) and runs_down(result)
 
   var stacks = bay.loads.map(load => load.stack), top_tier = max(bay.top_tier(), 1)
   lashings = saved.lashings()
@@ -64,7 +71,15 @@ pub fn fit_to_bay(bay: Bay, saved: Pattern) -> Pattern {
 // Returns none if the text is damaged. A saved grid ends with tier 1 and a line break, so one that
 // lacks either was cut short.
 pub fn read_saved(text: Str) -> Pattern? {
-  claim if result is some(pattern) { grid.is_grid_of(text, pattern) }
+  claim if result is some(pattern) {
+    grid.is_grid_of(text, pattern) and runs_down(pattern) and text.ends_with("\n")
+  }
+
+  claim every saved: Pattern {
+    if grid.is_grid_of(text, saved) and runs_down(saved) and text.ends_with("\n") {
+      result == some(saved)
+    }
+  }
 
   reading = grid.parse(text) catch _ { return none }
   is_whole = reading.pattern.has_tier(1) and text.ends_with("\n")
