@@ -26,6 +26,7 @@
     those rods.
 13. An undo that's refused leaves pattern.txt as it was.
 14. An undo that fails or is cut off loses neither the backup's pattern nor the one in pattern.txt.
+15. No sheet or undo uses a pattern whose rows have a gap or are out of order.
 
 ## Other rules
 - A tier with two rows and a stack with two columns are refused.
@@ -61,7 +62,7 @@
 - A pattern is saved with its columns in the order of stacks.csv and its tiers from the top down,
   however it was typed.
 - A damaged pattern.txt is opened as it is, to be mended, and isn't replaced until the planner
-  deletes a `??` line. One that's empty, or lacks tier 1 or its last line break, counts as damaged.
+  deletes a `??` line. One that's empty, or lacks its last line break, counts as damaged.
 - Only one backup and one damaged copy are kept. If the copy can't be written, nothing is saved.
 - A copy whose permissions can't be made the same as pattern.txt's is private to the planner. One
   that a save doesn't write keeps the permissions that it has.

@@ -61,6 +61,10 @@ listed below the grid. It isn't saved until you delete the `??` line:
 A pattern.txt that's damaged or cut short opens as it is, and is held back by a `??` line too. When
 you've mended it, the damaged file goes to pattern.txt.damaged, and the backup stays as it was.
 
+In the editor you may type the rows in any order. But a pattern.txt or a backup is whole only if its
+rows run down, one tier at a time, to tier 1. Any other is damaged, whoever wrote it. **Lost top rows
+can't be noticed,** since they look like a stow that has grown, and the sheet then lacks their rods.
+
 The exit code is 0 if the pattern is saved or unchanged, 1 if editing ended with nothing saved, 2 for
 trouble with the arguments, a file or finding an editor, and 3 if only printing the count failed.
 
@@ -118,9 +122,8 @@ cuts in a table can go unnoticed, and a table needs no last line break.
 
 ## What's proved
 
-These rules start from what lash has read from the two tables, and from whether it found a pattern
-file whole or damaged. They also assume that none of a bay's files is a link to another file that
-matters, such as another bay's pattern.
+These rules start from what lash has read from the two tables. They also assume that none of a bay's
+files is a link to another file that matters, such as another bay's pattern.
 
 Checking a grid:
 
@@ -131,6 +134,8 @@ Checking a grid:
 - A pattern has at most one rod each way for each container, so no casting gets two pulling the same
   way.
 - A printed grid reads back as the same pattern, cell for cell, pairs included.
+- A pattern file is taken for whole exactly when it's a well-formed grid, its rows run down one tier
+  at a time to tier 1, and it ends with a line break. The rows that lash saves always run that way.
 - Laying a saved pattern out on a changed stow drops no rod, and moves none.
 - Before a grid opens, its heights are refreshed from the latest reading of the tables. That adds or
   drops no line, and changes only lines that are `#top` and numbers alone.
@@ -154,7 +159,7 @@ The count and the sheet:
 - The count is that of the saved pattern. It has each rod once, under the length in the first row of
   bridge.csv that reaches it, with the lengths from the shortest up, and then the total.
 - No rod is counted as shorter than 1000 mm.
-- A sheet is printed only for the pattern in pattern.txt, and only if each of its rods can be rigged
+- A sheet is printed only for a whole pattern.txt, and only if each of its rods can be rigged
   by the tables that were read in that run. Printing it writes no file and runs no editor.
 - The list of rods that the sheet is made from has each saved rod exactly once and no other, with the
   length that it's counted under. Stacks are in the order of stacks.csv, each from its lowest tier
@@ -177,8 +182,7 @@ Undoing:
 - Reading the two tables, the names of a bay's files, and refusing a copy that's linked to another of
   them.
 - The permissions of the copies, and of a pattern.txt that an undo makes again.
-- Putting the text that the editor first opens together, and noticing a pattern that's damaged or
-  cut short.
+- Putting the text that the editor first opens together.
 - That a refreshed `#top` line has the right heights, and nothing else.
 - The columns' widths, and which of a pair's spellings is printed.
 - The errors' wording and places, and that a reopened grid has all that was typed.

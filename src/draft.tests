@@ -16,7 +16,8 @@ test "rods that were added, changed or taken off all differ, wherever their colu
     "stack 02, tier 1: . in that pattern, L30 in yours",
   ]
 
-  expect differences("tier 0 99\n99 L1 L2\n1 L3 L4\n", pattern_of("tier")).size == 4
+  between = List.filled_by(97, at => "{98 - at} . .\n").join("")
+  expect differences("tier 0 99\n99 L1 L2\n{between}1 L3 L4\n", pattern_of("tier")).size == 4
 }
 
 test "half a pair is a difference, and another spelling isn't" {

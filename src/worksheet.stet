@@ -68,8 +68,8 @@ pub fn fit_to_bay(bay: Bay, saved: Pattern) -> Pattern {
   fitted
 }
 
-// Returns none if the text is damaged. A saved grid ends with tier 1 and a line break, so one that
-// lacks either was cut short.
+// Returns none if the text is damaged. A saved grid runs down to tier 1 and ends with a line break,
+// so any other may have lost rods.
 pub fn read_saved(text: Str) -> Pattern? {
   claim if result is some(pattern) {
     grid.is_grid_of(text, pattern) and runs_down(pattern) and text.ends_with("\n")
@@ -82,7 +82,10 @@ pub fn read_saved(text: Str) -> Pattern? {
   }
 
   reading = grid.parse(text) catch _ { return none }
-  is_whole = reading.pattern.has_tier(1) and text.ends_with("\n")
+  tiers = reading.pattern.rows.map(row => row.tier)
+  is_whole = not tiers.is_empty()
+    and tiers == List.filled_by(tiers.size, at => tiers.size - at)
+    and text.ends_with("\n")
   if is_whole and reading.mistakes.is_empty() { reading.pattern } else { none }
 }
 

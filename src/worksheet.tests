@@ -22,7 +22,8 @@ test "an empty bay still has a row" {
 }
 
 test "a saved pattern follows the stow, but keeps the rods that are now outside it" {
-  expect below_instructions(sample_bay(), "tier 8 7 1\n5 . . .\n4 . . L60\n1 . R30 L45\n") == """
+  saved = "tier 8 7 1\n5 . . .\n4 . . L60\n3 . . .\n2 . . .\n1 . R30 L45\n"
+  expect below_instructions(sample_bay(), saved) == """
     tier   02   01   07
        4    .  L60    .
        3    .    .    .
@@ -41,6 +42,9 @@ test "a damaged pattern is shown as it is" {
     "",
     "tier 2\n1 L30/L45\n",
     "tier 2\n1 L30/\n",
+    "tier 2\n3 .\n1 L30\n",
+    "tier 2\n1 L30\n2 .\n",
+    "tier 2\n2 .\n3 .\n1 L30\n",
   )
   shown = "{damaged}{damage_notice}\n"
   expect below_instructions(sample_bay(), damaged) == shown
@@ -52,15 +56,11 @@ test "the worksheet reads back with exactly the saved rods" (
   filled: List<(Tier, u8, Cell)>,
 ) {
   var saved = Pattern(Set.of(stacks).keys())
-  for (tier, column, cell) in filled {
-    if saved.has_tier(tier) { continue }
+  top_tier = filled.map(row => row.0).max() else 1
+  for tier in reverse 1..top_tier + 1 {
+    (_, column, cell) = filled.first_where(row => row.0 == tier) else (tier, 0, Cell {})
     cells = List.filled_by(saved.stacks.size, at => if at == column { cell } else { Cell {} })
     saved.add_row(Row { tier, cells })
-  }
-
-  // A whole file has a row for tier 1.
-  if not saved.has_tier(1) {
-    saved.add_row(Row { tier: 1, cells: saved.stacks.map(_ => Cell {}) })
   }
 
   shown = pattern_of(worksheet(sample_bay(), grid.print(saved)))
