@@ -1,11 +1,7 @@
 # Notes
 
 ## Open questions about the spec
-- What should `--undo` do if the backup has a rod that can't be rigged by today's tables? Putting it
-  back would break rule 1 or 2, and a rod with no eye has no length to count. So for now it's refused
-  as a sheet is, with each such rod's error and exit code 1, even if pattern.txt has the same rods.
-- Where should the pattern that an undo replaces go? Rule 5 says that it's copied, so for now it
-  becomes the backup, as in any save. A second `--undo` therefore brings it back.
+None.
 
 ## Rules that must always hold
 1. A rod on a loaded container is accepted exactly when the bridge has an eye for its stack, tier
@@ -87,6 +83,7 @@
   pattern.txt. It never uses the backup, and doesn't wait for a planner who is editing or saving.
 - `--undo` refuses `--sheet` or `--resume` before it reads anything, then a bad table, and then a
   backup that's missing or damaged. A backup is damaged by the same test as pattern.txt.
+- A backup that can't be rigged is refused even if pattern.txt has the same rods.
 - Like the sheet, an undo needs no column or row for what has been loaded since. It lays the pattern
   out as any save does.
 - An undo is refused if someone else changes the pattern or the backup after it has read them, as
