@@ -1257,3 +1257,30 @@ test "a backup with a lost or misplaced row isn't put back" with scenarios {
     expect holds(crossed_grid, backup)
   })
 }
+
+test "a rod isn't accepted on an eye whose row begins with #" with scenarios {
+  with_saved(crossed_grid, () => {
+    write_file("bay/bridge.csv", crossed_bridge.replace("04-low", "# 04-low"))
+    stderr = "lash: bridge.csv: a row begins with #, on line 2. To take it out, delete it\n"
+    expect run_command(each("bay --sheet", "bay --undo", "bay"))
+      == CommandResult { exit_code: 2, stderr }
+  })
+}
+
+test "a # in the headings or in a later cell is read as it is" with scenarios {
+  with_saved("tier 04 02 01 03\n2 L45 . . .\n1 . . . .\n", () => {
+    write_file("bay/bridge.csv", "#,{bridge_heading}\n1,#4,04,2,35,50,2400\n")
+    stdout = """
+      Rigging sheet for bay
+      {sheet_columns}
+         04     2       port     45  2400 mm
+
+        length  rods
+       2400 mm     1
+         total     1
+
+      """
+
+    expect run_command("bay --sheet") == CommandResult { stdout }
+  })
+}
