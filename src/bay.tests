@@ -48,3 +48,61 @@ test "the shortest length is read, even with no line break after it" {
   expect Bay.parse(stacks_csv, "{bridge_csv}\nD,1,3,30,45,1000").reach_for(1, 3, 30)?.length_mm
     == 1000
 }
+
+table Mark     | before: Str | after: Str {
+  bare         | "#"         | ""
+  spaced       | "# "        | ""
+  indented     | " \t #"     | ""
+  doubled      | "##"        | ""
+  in_quotes    | "\"#"       | "\""
+  spaced_quote | "\"  # "    | "\""
+  before_quote | "# \""      | "\""
+  extra_cell   | "# bent, "  | ""
+  own_line     | "# bent\n"  | ""
+}
+
+// Notes that have a # where it takes nothing out.
+table Note   | cell: Str {
+  blank      | ""
+  numbered   | "#4"
+  quoted     | "\"\"\"#\"\", bent\""
+  two_lines  | "\"bent\n# 4\""
+  blank_line | "\"bent\n\n\"\"# 4\""
+}
+
+data Line { note: Note, is_after_blank: Bool, mark: Mark? }
+
+// The harm to avoid: a row that the planner meant to take out still counts, or one that they meant
+// to keep doesn't.
+test "a table is refused at its first row that begins with #, and else every row counts" (
+  lines: [Line; 4],
+  is_name_first: Bool,
+  is_export: Bool,
+) {
+  file = each(stacks_file, bridge_file)
+  (first_heading, first_cell) = if is_name_first { ("#", "a#") } else { ("stack", "") }
+  var text = if is_export { "\u{feff}\n" } else { "" }, marked_lines = List<Int>()
+  text.add("{first_heading},eye,height,tier,min_angle,max_angle,length_mm")
+  text.add(if is_name_first { ",stack\n" } else { ",#\n" })
+  for stack, line in lines {
+    if line.is_after_blank { text.add("\n") }
+    if line.mark is not none { marked_lines.push(text.count("\n") + 1) }
+    first = "{line.mark?.before else ""}{first_cell}{stack}{line.mark?.after else ""}"
+    text.add("{first},{line.note.cell},1,1,30,45,2400,{stack}\n")
+  }
+
+  if is_export { text = text.replace("\n", "\r\n") }
+  (stacks, bridge) = if file == stacks_file {
+    (text[..], bridge_csv)
+  } else {
+    (stacks_csv, text[..])
+  }
+
+  if marked_lines.first() is some(line) {
+    expect problem_with(stacks, bridge)
+      == "{file}: a row begins with #, on line {line}. To take it out, delete it"
+  } else {
+    bay = Bay.parse(text, text)
+    expect bay.loads.size == 4 and bay.reaches.size == 4
+  }
+}
