@@ -42,6 +42,8 @@ None.
 - The eyes don't limit a rod's direction, and it keeps its letter if the columns change their order.
 - Stacks are numbered 0 to 99 and tiers 1 to 99, as in a stowage position. Angles are 0 to 90.
 - stacks.csv has to list at least one stack, and none twice. Both tables may have extra columns.
+- A table's first row that begins with `#` is reported ahead of any other fault in it. The `#` may
+  come after spaces or tabs, or inside the first cell's quotes.
 - The tables are read again each time the editor closes, since the stow may have changed.
 - The editor is the one in VISUAL, or else EDITOR.
 - A rod's code may be in lower case. A line that begins with `#` is a comment, and isn't saved.

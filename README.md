@@ -117,6 +117,9 @@ If lash says that the undo may not have finished, pattern.txt may be either one,
 
 When a copy is written, it gets pattern.txt's permissions, whatever an older copy had.
 
+To take an eye out, as when it's broken, delete each of its rows from bridge.csv. The tables have no
+comments, so a row of either whose first cell begins with `#` is refused, with exit code 2.
+
 A `length_mm` below 1000 is refused, in any row, since it may be a number that was cut short. Other
 cuts in a table can go unnoticed, and a table needs no last line break.
 

@@ -58,7 +58,27 @@ pub fn Bay.new(loads: [Load], reaches: [Reach]) -> Bay {
   Bay { loads: copy loads, reaches: copy reaches }
 }
 
+// Returns the line of the first row whose first cell begins with #. The csv reader can't be asked,
+// since a # in front of a quoted cell makes the row invalid.
+fn first_marked_line(text: Str) -> Int? {
+  var has_headings = false, is_in_quotes = false
+  for at, line in text.lines() {
+    is_row = has_headings and not is_in_quotes
+    if is_row and line.trim_prefix("\"").trim_start().starts_with("#") { return at + 1 }
+    if not line.is_empty() { has_headings = true }
+    if line.count("\"") % 2 == 1 { is_in_quotes = not is_in_quotes }
+  }
+
+  none
+}
+
 fn parse_table<T: csv.Csv + Owned>(file: Str, text: Str) -> List<T> {
+  // It looks like one of the grid's comments, but the row would still count.
+  if first_marked_line(text) is some(line) {
+    problem = "a row begins with #, on line {line}. To take it out, delete it"
+    fail BadTable { file, problem }
+  }
+
   csv.decode<T>(text, ',', csv.RecordOptions { trim_cells: true }) catch e {
     fail BadTable { file, problem: "{e}" }
   }
