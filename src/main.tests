@@ -1284,3 +1284,48 @@ test "a # in the headings or in a later cell is read as it is" with scenarios {
     expect run_command("bay --sheet") == CommandResult { stdout }
   })
 }
+
+test "a missing pattern that has a backup has no sheet, and --undo is named" with scenarios {
+  with_saved(crossed_grid, () => {
+    scenarios.remove_file("bay/pattern.txt")
+    stderr =
+      "lash: pattern.txt is missing, so there's no sheet. To put its backup back, use --undo\n"
+    expect run_command("bay --sheet") == CommandResult { exit_code: 2, stderr }
+  })
+}
+
+test "asking for the count doesn't replace a missing pattern with an empty one" with scenarios {
+  with_bay([Turn {}, Turn {}], () => {
+    scenarios.remove_file("bay/pattern.txt")
+    write_file("bay/pattern.txt.bak", old_grid)
+
+    run = run_command("bay")
+    expect run.exit_code == 1 and run.stdout == "" and holds(none, backup: old_grid)
+    expect Planner.grids_seen()[0].lines().any(line => {
+      line.starts_with("#") and line.contains("pattern.txt is missing") and line.contains("--undo")
+    })
+  })
+}
+
+test "a new bay's draft doesn't replace a pattern that has been cut to nothing" with scenarios {
+  with_bay([Turn { typed: new_grid, exit_code: 1 }, Turn {}, Turn {}], () => {
+    scenarios.remove_file("bay/pattern.txt")
+    draft = draft_named_in(run_command("bay").stderr)
+    write_file("bay/pattern.txt", "")
+
+    expect run_command("bay --resume {draft}").exit_code == 1
+    expect holds("", backup: none)
+  })
+}
+
+test "a new bay's grid doesn't replace a pattern that was saved and lost meanwhile" with scenarios {
+  with_bay([Turn { typed: new_grid, takes: 1m }], () => {
+    scenarios.remove_file("bay/pattern.txt")
+    planner = start_command("bay")
+    _ = tasks.sleep(10s)
+    write_file("bay/pattern.txt.bak", old_grid)
+
+    expect planner.wait_for_exit(2m) == 1
+    expect holds(none, backup: old_grid) and drafts_named_in(planner.stderr()) == [new_grid]
+  })
+}
