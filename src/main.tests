@@ -20,7 +20,7 @@ port Planner {
 shared type ScriptedPlanner { turns: List<Turn> = [], grids: List<Text> = [], written: Text = "" }
 
 ScriptedPlanner is Planner {
-  fn plan(edit self, take turns: List<Turn>) { @turns.append(turns) }
+  fn plan(edit self, take turns: List<Turn>) { @turns = turns }
 
   fn next_turn(edit self, grid: Str) -> Turn {
     @grids.push(grid)
@@ -1327,5 +1327,58 @@ test "a new bay's grid doesn't replace a pattern that was saved and lost meanwhi
 
     expect planner.wait_for_exit(2m) == 1
     expect holds(none, backup: old_grid) and drafts_named_in(planner.stderr()) == [new_grid]
+  })
+}
+
+table Held     | pattern: Str?                       | backup: Str? {
+  new_bay      | none                                | none
+  whole        | old_grid                            | second_grid
+  lost         | none                                | old_grid
+  lost_and_cut | none                                | ""
+  emptied      | ""                                  | none
+  cut          | "tier 2 1\n3 . .\n2 . .\n1 L30 ."   | old_grid
+  gapped       | "tier 2 1\n3 . .\n1 L30 .\n"        | none
+  upside_down  | "tier 2 1\n1 L30 .\n2 . .\n3 . .\n" | old_grid
+}
+
+fn Held.write(self) {
+  for (path, text) in [("bay/pattern.txt", @pattern), ("bay/pattern.txt.bak", @backup)] {
+    write_file(path, text else "")
+    if text is none { scenarios.remove_file(path) }
+  }
+}
+
+// The harm to avoid: a pattern is lost or damaged, and a grid takes its place before anyone
+// notices.
+test "whatever is opened, a lost or damaged pattern stays until a ?? line is deleted"
+    with scenarios {
+  run_as_written()
+  with_bay([], () => {
+    var command = "bay"
+    if each(false, true) {
+      each(Held.all).write()
+      Planner.plan([Turn { typed: new_grid, exit_code: 1 }])
+      command.add(" --resume {draft_named_in(run_command("bay").stderr)}")
+    }
+
+    held = each(Held.all.filter(held => held is not :new_bay | :whole))
+    held.write()
+
+    // A draft that's put aside again still has just one such line.
+    for _ in 0..2 {
+      opened = Planner.grids_seen().size
+      Planner.plan([Turn {}, Turn {}])
+      run = run_command(command)
+      expect run.exit_code == 1 and run.stdout == "" and holds(held.pattern, held.backup)
+
+      shown = Planner.grids_seen()[opened]
+      expect shown.lines().count(line => line.starts_with("??")) == 1
+      expect shown.count("pattern.txt is missing") == if held.pattern is none { 1 } else { 0 }
+      command = "bay --resume {draft_named_in(run.stderr)}"
+    }
+
+    Planner.plan([Turn { typed: new_grid }])
+    expect run_command(command).exit_code == 0
+    expect holds(new_grid, held.backup)
   })
 }
