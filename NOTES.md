@@ -23,6 +23,7 @@ None.
 13. An undo that's refused leaves pattern.txt as it was.
 14. An undo that fails or is cut off loses neither the backup's pattern nor the one in pattern.txt.
 15. No sheet or undo uses a pattern whose rows have a gap or are out of order.
+16. Editing never replaces a lost or damaged pattern until the planner deletes a `??` line.
 
 ## Other rules
 - A tier with two rows and a stack with two columns are refused.
@@ -59,13 +60,16 @@ None.
   take off.
 - A pattern is saved with its columns in the order of stacks.csv and its tiers from the top down,
   however it was typed.
-- A damaged pattern.txt is opened as it is, to be mended, and isn't replaced until the planner
-  deletes a `??` line. One that's empty, or lacks its last line break, counts as damaged.
+- A pattern.txt that's empty, or lacks its last line break, counts as damaged. A missing one counts
+  as lost even if the backup is damaged.
+- While the pattern is lost or damaged, a draft gets a `??` line each time that it's resumed, even if
+  one was deleted from it before.
 - Only one backup and one damaged copy are kept. If the copy can't be written, nothing is saved.
 - A copy whose permissions can't be made the same as pattern.txt's is private to the planner. One
   that a save doesn't write keeps the permissions that it has.
 - A save that changes no rod writes nothing, so the backup stays, even if the stow has changed.
-- A save is refused if someone else changed the pattern while the editor was open.
+- A save is refused if someone else changed the pattern while the editor was open. So is a
+  bay's first save, if a backup has appeared meanwhile.
 - Edits that weren't saved are kept in the temporary folder, unless the planner canceled. If they
   can't be kept, they're printed. An editor that fails may have written only part of its changes, so
   those are one draft, and the grid that was closed before them is another.
@@ -82,7 +86,7 @@ None.
 - The sheet needs no column or row for what was loaded after the save. A stack or tier that has gone
   matters only if it had rods.
 - `--sheet` refuses `--resume` before it reads anything, and a bad table before it looks at
-  pattern.txt. It never uses the backup, and doesn't wait for a planner who is editing or saving.
+  pattern.txt. It never reads the backup, and doesn't wait for a planner who is editing or saving.
 - `--undo` refuses `--sheet` or `--resume` before it reads anything, then a bad table, and then a
   backup that's missing or damaged. A backup is damaged by the same test as pattern.txt.
 - A backup that can't be rigged is refused even if pattern.txt has the same rods.

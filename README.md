@@ -61,6 +61,9 @@ listed below the grid. It isn't saved until you delete the `??` line:
 A pattern.txt that's damaged or cut short opens as it is, and is held back by a `??` line too. When
 you've mended it, the damaged file goes to pattern.txt.damaged, and the backup stays as it was.
 
+If pattern.txt is missing but there's a backup, the grid or a resumed draft is held back in the same
+way, and a comment points to `--undo`. With neither file, the bay is new.
+
 In the editor you may type the rows in any order. But a pattern.txt or a backup is whole only if its
 rows run down, one tier at a time, to tier 1. Any other is damaged, whoever wrote it. **Lost top rows
 can't be noticed,** since they look like a stow that has grown, and the sheet then lacks their rods.
@@ -185,7 +188,8 @@ Undoing:
 - Reading the two tables, the names of a bay's files, and refusing a copy that's linked to another of
   them.
 - The permissions of the copies, and of a pattern.txt that an undo makes again.
-- Putting the text that the editor first opens together.
+- Putting the text that the editor first opens together, and holding it back if the pattern is lost
+  or damaged.
 - That a refreshed `#top` line has the right heights, and nothing else.
 - The columns' widths, and which of a pair's spellings is printed.
 - The errors' wording and places, and that a reopened grid has all that was typed.

@@ -1,4 +1,4 @@
-// Resuming a draft, when someone else may have saved a pattern since it was begun.
+// Holding a grid back, when the saved pattern is lost or damaged, or may be newer than a draft.
 import codec
 import sha256
 import ./grid { cell_code, hold_mark, stack_name }
@@ -6,7 +6,7 @@ import ./pattern { Pattern, differing_cells }
 import ./worksheet { read_saved }
 
 // These comments outlast the errors, which are replaced each time that the grid reopens.
-const difference_mark: Str = "#?"
+const warning_mark: Str = "#?"
 
 // A draft's name ends with the stamp of the saved pattern that its planner was shown.
 pub fn stamp_of(saved: [u8]) -> Text { codec.hex(sha256.sha256(saved)[..8]) }
@@ -41,19 +41,44 @@ fn draft_differences(saved: Str?, draft: Str) -> List<Text> {
 }
 
 fn is_warning(line: Str) -> Bool {
-  line.words().first() is some(mark) and (mark == difference_mark or mark == hold_mark)
+  line.words().first() is some(mark) and (mark == warning_mark or mark == hold_mark)
 }
 
-// Lists the differences below the draft, in place of any earlier ones. The last line is neither a
-// row nor a comment, so the grid can't be approved until the planner has deleted it.
-pub fn with_warning(draft: Str, saved: Str?) -> Text {
-  var lines = draft.lines().filter(line => not is_warning(line)).map(line => "{line}\n")
-  found = draft_differences(saved, lines.join(""))
-  if not found.is_empty() {
-    lines.push("{difference_mark} The saved pattern may have changed since this draft was begun:\n")
-    for difference in found { lines.push("{difference_mark} {difference}\n") }
-    lines.push("{hold_mark} Copy what should stay, and then delete this line to replace it.\n")
-  }
+fn without_warning(text: Str) -> Text {
+  text.lines().filter(line => not is_warning(line)).map(line => "{line}\n").join("")
+}
 
-  lines.join("")
+// Puts a warning below the grid, in place of any earlier one. Its last line is neither a row nor a
+// comment, so the grid can't be approved until the planner has deleted it.
+fn held_back(text: Str, comments: [Text], request: Str) -> Text {
+  warning = comments.map(comment => "{warning_mark} {comment}\n").join("")
+  "{without_warning(text)}{warning}{hold_mark} {request}\n"
+}
+
+// Holds a stale draft back if it differs from the saved pattern, and lists how.
+pub fn with_warning(draft: Str, saved: Str?) -> Text {
+  bare = without_warning(draft)
+  found = draft_differences(saved, bare)
+  if found.is_empty() { return bare }
+  held_back(
+    bare,
+    ["The saved pattern may have changed since this draft was begun:"] + found,
+    "Copy what should stay, and then delete this line to replace it.",
+  )
+}
+
+pub fn with_damage_warning(draft: Str) -> Text {
+  held_back(
+    draft,
+    ["pattern.txt is damaged or cut short, and this draft may lack some of its rods."],
+    "Check this grid, and then delete this line to replace it.",
+  )
+}
+
+pub fn with_loss_warning(text: Str) -> Text {
+  held_back(
+    text,
+    ["pattern.txt is missing. To put its backup back, cancel, and then use --undo."],
+    "Or else delete this line, to save this grid in its place.",
+  )
 }

@@ -11,7 +11,10 @@ import system
 import user
 import ./approval { Approved, approve }
 import ./bay { BadTable }
-import ./draft { differences, stale_stamp, stamp_of, was_begun_from, with_warning }
+import ./draft {
+  differences, stale_stamp, stamp_of, was_begun_from, with_damage_warning, with_loss_warning,
+  with_warning,
+}
 import ./gang
 import ./heights { with_heights }
 import ./pattern { Pattern }
@@ -20,22 +23,22 @@ import ./store
 import ./worksheet { read_saved, worksheet }
 
 // A pattern is saved only if it was approved against the latest reading of that bay's tables.
-claim before store.save(folder, _, approved) {
+claim before store.save(folder, _, approved, _) {
   last store.read_bay(folder) returned bay and approved.bay == bay
 }
 
 // That reading was made after the editor last closed.
-claim before store.save(_, _, _) {
+claim before store.save(_, _, _, _) {
   after user.any_editor(_, _, _) returned _ { store.read_bay returned _ }
 }
 
 // It's the pattern in the text that the planner last closed, and that text has nothing else.
-claim before store.save(_, _, approved) {
+claim before store.save(_, _, approved, _) {
   last user.any_editor returned :saved(closed) and is_sound(approved.bay, closed, approved.pattern)
 }
 
 // It replaces only the pattern that was there before the editor first opened.
-claim before store.save(folder, seen, _) {
+claim before store.save(folder, seen, _, _) {
   store.read_pattern.calls.size == 1
     and last store.read_pattern(folder) returned shown
     and seen.bytes == shown.bytes
@@ -202,20 +205,34 @@ fn edit_and_save(options: Options, edit draft: Draft) -> Approved {
   folder = options.bay.path()
   bay = store.read_bay(folder)
   seen = store.read_pattern(folder)
+  is_lost = store.is_lost(folder, seen)
   old_bytes = seen.bytes else []
   old_text = seen.bytes.map(bytes => bytes.utf8_lossy())
 
   is_stale = options.resume is some(file) and not was_begun_from(file.path().display(), old_bytes)
   draft.stamp = if is_stale { stale_stamp } else { stamp_of(old_bytes) }
-  opening = if options.resume is some(file) {
+  var opening = if options.resume is some(file) {
     resumed = io.read(file.path()).utf8_lossy()
-    if is_stale { with_warning(resumed, old_text) } else { resumed }
+    is_damaged = old_text is some(text) and read_saved(text) is none
+    if is_stale {
+      with_warning(resumed, old_text)
+    } else if is_damaged {
+      with_damage_warning(resumed)
+    } else {
+      resumed
+    }
   } else {
     worksheet(bay, old_text)
   }
 
+  if is_lost { opening = with_loss_warning(opening) }
   approved = edit_until_approved(folder, with_heights(opening, bay), edit draft.edits)
-  saved = store.save(folder, seen, approved) catch io.Error { reason: :changed, .. } {
+  saved = store.save(
+    folder,
+    seen,
+    approved,
+    knows_of_loss: is_lost,
+  ) catch io.Error { reason: :changed, .. } {
     fail Stop.overtaken
   }
 
@@ -296,7 +313,7 @@ fn run(options: Options) -> u8 {
 
   // The count that's printed is that of the pattern that was saved.
   claim before io.write_stdout(printed) {
-    any store.save(_, _, approved) returned _ { printed == gang.report(approved).bytes }
+    any store.save(_, _, approved, _) returned _ { printed == gang.report(approved).bytes }
   }
 
   var draft = Draft {}
@@ -316,13 +333,15 @@ fn run(options: Options) -> u8 {
 }
 
 // The ways for the saved pattern to be unfit for the gang.
-type NoSheet = unsaved | damaged | unriggable(errors: List<Text>)
+type NoSheet = unsaved | lost | damaged | unriggable(errors: List<Text>)
 
 // Unlike a planner's grid, it needs no cells for what has been loaded since. A save replaces the
 // file all at once, so reading it takes no lock.
 fn approve_saved(folder: Path) -> Approved {
   bay = store.read_bay(folder)
-  bytes = store.read_pattern(folder).bytes else fail NoSheet.unsaved
+  file = store.read_pattern(folder)
+  if store.is_lost(folder, file) { fail NoSheet.lost }
+  bytes = file.bytes else fail NoSheet.unsaved
   pattern = read_saved(bytes.utf8_lossy()) else fail NoSheet.damaged
   approve(bay, pattern) catch rejected {
     fail NoSheet.unriggable(describe_faults(bay, rejected.faults))
@@ -332,6 +351,8 @@ fn approve_saved(folder: Path) -> Approved {
 fn report_no_sheet(reason: NoSheet) -> u8 {
   match reason {
     :unsaved => report(2, "no pattern has been saved, so there's no sheet")
+    :lost =>
+      report(2, "pattern.txt is missing, so there's no sheet. To put its backup back, use --undo")
     :damaged => report(2, "pattern.txt is damaged or cut short. To mend it, leave out --sheet")
     :unriggable(errors) =>
       report(1, "these rods can't be rigged, so there's no sheet:\n  {errors.join("\n  ")}")

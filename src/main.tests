@@ -859,6 +859,7 @@ test "a missing or damaged pattern has no sheet, and a bad table is refused firs
 
     if each(false, true) {
       scenarios.remove_file("bay/pattern.txt")
+      scenarios.remove_file("bay/pattern.txt.bak")
       unsaved = "lash: no pattern has been saved, so there's no sheet\n"
       expect run_command("bay --sheet") == CommandResult { exit_code: 2, stderr: unsaved }
     }

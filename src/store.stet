@@ -25,6 +25,11 @@ pub fn read_pattern(folder: Path) -> Snapshot { file_changes.snapshot(pattern_pa
 
 pub fn read_backup(folder: Path) -> Snapshot { file_changes.snapshot(backup_path(folder)) }
 
+// A bay that has no pattern.txt has lost it if there's a backup, and is otherwise new.
+pub fn is_lost(folder: Path, seen: Snapshot) -> Bool {
+  seen.bytes is none and io.stat(backup_path(folder)) is not none
+}
+
 spec fn is_print_of(file: [u8], pattern: Pattern) -> Bool {
   any laid_out: Pattern {
     file == grid.print(laid_out).bytes and has_same_rods(laid_out, pattern) and runs_down(laid_out)
@@ -119,8 +124,14 @@ fn write_pattern(folder: Path, seen: Snapshot, approved: Approved, mode: Int? = 
 }
 
 // Saves the pattern in place of the one that the planner was shown, which is `seen`. It fails with
-// `changed` if someone else has saved another since then.
-pub fn save(folder: Path, seen: Snapshot, approved: Approved) -> Saved {
+// `changed` if someone else has saved another since then, even one that's now lost, unless the
+// planner was told of a loss.
+pub fn save(
+  folder: Path,
+  seen: Snapshot,
+  approved: Approved,
+  knows_of_loss: Bool = false,
+) -> Saved {
   // What's replaced is the old file, and only once its bytes are safely copied.
   claim before Snapshot.replace_if_unchanged(replaced, path, _, _) {
     path == pattern_path(folder)
@@ -160,6 +171,7 @@ pub fn save(folder: Path, seen: Snapshot, approved: Approved) -> Saved {
   ]
 
   _lock = io.lock("{folder}/")
+  if is_lost(folder, seen) and not knows_of_loss { fail io.error(pattern_path(folder), :changed) }
   outcome = copy_old(folder, seen, approved, backup_path(folder))
   if outcome is not :unchanged { write_pattern(folder, seen, approved) }
   outcome
