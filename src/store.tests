@@ -339,8 +339,9 @@ test "a copy that can't have the pattern's group isn't opened to another" {
 }
 
 fn undo_now() -> Undone {
-  backup = io.read_text("bay/pattern.txt.bak")
-  put_back("bay", read_pattern("bay"), read_backup("bay"), approved(backup))
+  backup = read_backup("bay")
+  bytes = backup.bytes else panic("there's a backup")
+  put_back("bay", read_pattern("bay"), backup, approved(bytes.utf8_lossy()))
 }
 
 test "an undo swaps the pattern with the backup, and leaves no other file" {
@@ -457,4 +458,33 @@ test "an undo follows the links of a pattern and a backup that are kept elsewher
   expect undo_now() == Undone { saved: :replaced }
   expect bytes_in("kept/pattern.txt") == older.bytes
   expect bytes_in("kept/pattern.txt.bak") == current.bytes
+}
+
+test "a save that finds no room for the new pattern leaves the backup for an undo" {
+  Fs.max_file_size = current.size
+  expect save_now("tier 2\n1 L35/R40") fails io.Error { .. }
+  expect holds(current, backup: older)
+  expect io.list_names("bay") == ["pattern.txt", "pattern.txt.bak"]
+
+  expect undo_now().saved == :replaced and holds(older, backup: current)
+}
+
+type Job = saving | undoing
+
+fn Job.run(self) {
+  if self is :saving { _ = save_now(newer) } else { _ = undo_now() }
+}
+
+test "a planner who isn't in the pattern's group is refused, and leaves nothing private" {
+  copied = each(Copied.all)
+  io.save("bay/pattern.txt", copied.text)
+  for name in io.list_names("bay") {
+    grant("bay/{name}", Access { bits: 0o64, user: 5, group: 7 })
+  }
+
+  (Fs.user, Fs.group) = (5, 5)
+
+  expect each(Job.all).run() fails io.Error { reason: :denied, .. }
+  expect holds(copied.text, backup: older) and access_to("bay/pattern.txt.bak") == (0o664, 5, 7)
+  expect io.list_names("bay") == ["pattern.txt", "pattern.txt.bak"]
 }
