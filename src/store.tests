@@ -488,3 +488,59 @@ test "a planner who isn't in the pattern's group is refused, and leaves nothing 
   expect holds(copied.text, backup: older) and access_to("bay/pattern.txt.bak") == (0o664, 5, 7)
   expect io.list_names("bay") == ["pattern.txt", "pattern.txt.bak"]
 }
+
+type Mishap = failed_call | power_cut
+
+// The fake disk only enforces a file's modes on its owner, so this shuts them out as a colleague
+// is.
+fn shut_out_of_private_files() {
+  for name in io.list_names("bay") {
+    if details_of("bay/{name}").mode == 0o600 { file_details.chmod("bay/{name}", 0) }
+  }
+}
+
+// Runs the job in a bay that colleagues share, with the mishap at each of its steps in turn.
+fn run_with_mishap(job: Job, pattern: Str) {
+  io.save("bay/pattern.txt", pattern)
+  file_details.chmod("bay/pattern.txt", 0o664)
+  file_details.chmod("bay/pattern.txt.bak", 0o666)
+  mishap = each(Mishap.all)
+  last_step = if mishap is :failed_call { 200 } else { 40 }
+  step = each(0..=last_step)
+  if mishap is :failed_call { Fs.failing_calls = [step] } else { Disk.power_loss_after = step }
+
+  job.run() catch _ { expect step < last_step }  // So no step was left out.
+  Fs.failing_calls = []
+  if mishap is :power_cut { Disk.restart(each(0..10)) }
+}
+
+// The harm to avoid: nothing was saved, and yet the way back is gone, or a colleague is shut out.
+test "whatever stops a save or an undo short, the backup is as it was, and a colleague can go on" {
+  (job, copied) = (each(Job.all), each(Copied.all))
+  run_with_mishap(job, copied.text)
+  if io.read_text("bay/pattern.txt") != copied.text { return }
+  expect io.read_text("bay/pattern.txt.bak") == older
+  expect details_of("bay/pattern.txt.bak").mode == 0o666
+
+  shut_out_of_private_files()
+  next = each(Job.all)
+  next.run()
+  expect holds(
+    if next is :saving { newer } else { older },
+    backup: if copied is :whole { current } else { older },
+  )
+}
+
+// The harm to avoid: an undo skips a pattern, and the gang rigs one that's two saves old.
+test "however a save ended, once it has replaced the pattern an undo brings back the one before" {
+  run_with_mishap(:saving, current)
+  if io.read_text("bay/pattern.txt") == current { return }
+
+  // Nor does a later save that fails take that away.
+  if each(false, true) {
+    Fs.max_file_size = current.size
+    expect save_now("tier 2\n1 L35/R40") fails io.Error { .. }
+  }
+
+  expect undo_now().saved == :replaced and holds(current, backup: newer)
+}
