@@ -24,6 +24,9 @@ None.
 14. An undo that fails or is cut off loses neither the backup's pattern nor the one in pattern.txt.
 15. No sheet or undo uses a pattern whose rows have a gap or are out of order.
 16. Editing never replaces a lost or damaged pattern until the planner deletes a `??` line.
+17. A save that fails costs neither the pattern nor its backup. After a failure that leaves
+    pattern.txt as it was, the backup is as it was, permissions included, and nothing that's left
+    behind stops a colleague.
 
 ## Other rules
 - A tier with two rows and a stack with two columns are refused.
@@ -64,9 +67,15 @@ None.
   as lost even if the backup is damaged.
 - While the pattern is lost or damaged, a draft gets a `??` line each time that it's resumed, even if
   one was deleted from it before.
-- Only one backup and one damaged copy are kept. If the copy can't be written, nothing is saved.
-- A copy whose permissions can't be made the same as pattern.txt's is private to the planner. One
-  that a save doesn't write keeps the permissions that it has.
+- Only one backup and one damaged copy are kept. If the copy can't be written, or the planner may not
+  write the backup, nothing is saved. If only its move to the backup fails, the save succeeds.
+- If pattern.txt then can't be written, the copy is removed again, even one that had replaced an
+  older pattern.txt.damaged or pattern.txt.undone.
+- A planner who can't give a file pattern.txt's group is refused, if that group has rights of its own.
+- If the disk won't give a copy pattern.txt's permissions, it's private to the planner. One that a
+  save doesn't write keeps the permissions that it has.
+- pattern.txt.replaced counts as the backup while it's whole and differs from pattern.txt. The next
+  save or undo that writes anything first moves it there, or else removes it.
 - A save that changes no rod writes nothing, so the backup stays, even if the stow has changed.
 - A save is refused if someone else changed the pattern while the editor was open. So is a
   bay's first save, if a backup has appeared meanwhile.

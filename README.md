@@ -71,6 +71,10 @@ can't be noticed,** since they look like a stow that has grown, and the sheet th
 The exit code is 0 if the pattern is saved or unchanged, 1 if editing ended with nothing saved, 2 for
 trouble with the arguments, a file or finding an editor, and 3 if only printing the count failed.
 
+A save copies the old pattern to pattern.txt.replaced, writes the new one, and only then makes that
+copy the backup. So one that fails leaves the backup as it was. If it's cut off just after it has
+written pattern.txt, `--undo` still brings back the pattern that it replaced.
+
 ## The rigging sheet
 
 `lash BAY --sheet` prints the saved pattern for the gang. It needs no editor and writes no file.
@@ -116,6 +120,8 @@ If lash says that the undo may not have finished, pattern.txt may be either one,
 | pattern.txt | the saved grid, which lash writes |
 | pattern.txt.bak | the last whole pattern before it |
 | pattern.txt.damaged | the last damaged pattern.txt that was replaced |
+| pattern.txt.part | a copy that lash was still writing, if it was cut off |
+| pattern.txt.replaced | the pattern that a save was replacing, if it couldn't finish |
 | pattern.txt.undone | the pattern that an undo was replacing, if it couldn't finish |
 
 When a copy is written, it gets pattern.txt's permissions, whatever an older copy had.
@@ -153,8 +159,11 @@ Saving:
   checked against tables that were read after the editor closed.
 - A save that succeeds has written the pattern. The exception is a whole pattern.txt that already has
   the same rods, and then the backup is left alone too.
-- The old pattern.txt is copied before it's replaced: to the backup if it's whole, and else only to
-  pattern.txt.damaged. So a save that then fails may already have replaced the backup.
+- The old pattern.txt is copied before it's replaced: to pattern.txt.replaced if it's whole, and else
+  only to pattern.txt.damaged.
+- A save that fails hasn't replaced the backup, unless with the whole pattern that an earlier save
+  left waiting. Its own copy only goes there once pattern.txt has been written, and never if it's
+  damaged. That a successful save does make it the backup is only tested.
 - What's copied is the pattern.txt that was read before the editor first opened. Stet's library is
   trusted to refuse the save if that file has changed since.
 - The comparison that's used for a resumed draft finds exactly the cells in which two patterns
@@ -179,8 +188,8 @@ Undoing:
   run. It runs no editor.
 - An undo that's refused doesn't write pattern.txt. "The undo may not have finished" isn't a refusal,
   and pattern.txt may then have been replaced.
-- An undo copies the old pattern.txt first, and then replaces it. Only after both does it write the
-  backup, and never with a damaged file.
+- An undo copies the old pattern.txt first, and then replaces it. Only after both does it write that
+  file to the backup, and never a damaged one. Before then, it can only finish an earlier save.
 
 ## What's only tested
 
@@ -188,6 +197,8 @@ Undoing:
 - Reading the two tables, the names of a bay's files, and refusing a copy that's linked to another of
   them.
 - The permissions of the copies, and of a pattern.txt that an undo makes again.
+- That nothing which a failed save or undo leaves behind stops a colleague, and that an undo after a
+  save that was cut off brings back the right pattern.
 - Putting the text that the editor first opens together, and holding it back if the pattern is lost
   or damaged.
 - That a refreshed `#top` line has the right heights, and nothing else.

@@ -177,9 +177,18 @@ fn edit_until_approved(folder: Path, take opening: Text, edit edits: Edits) -> A
   }
 }
 
-fn describe_save(folder: Path, saved: store.Saved) -> Text {
+fn describe_aside(file: Path, problem: io.Error) -> Text {
+  "is in {file.display()}, since the backup couldn't be written ({problem.unquoted()})"
+}
+
+fn describe_save(folder: Path, outcome: store.Outcome) -> Text {
   pattern = store.pattern_path(folder).display()
-  match saved {
+  if outcome.backup_problem is some(problem) {
+    place = describe_aside(store.replaced_path(folder), problem)
+    return "saved {pattern}, and the old pattern {place}"
+  }
+
+  match outcome.saved {
     :first => "saved {pattern}"
     :replaced => "saved {pattern}, and the old pattern is in {store.backup_path(folder).display()}"
     :mended => "saved {pattern}, and the damaged file is in {store.damaged_path(folder).display()}"
@@ -392,18 +401,18 @@ fn print_sheet(folder: Path, bay_name: Str) -> u8 {
 // The ways for an undo to be refused.
 type NoUndo = no_backup | damaged | unriggable(errors: List<Text>) | overtaken
 
-fn describe_undo(folder: Path, undone: store.Undone) -> Text {
+fn describe_undo(folder: Path, undone: store.Outcome) -> Text {
   done = "put back the previous pattern"
   if undone.backup_problem is some(problem) {
-    return "{done}, and the one that it replaced is in {store.undone_path(folder).display()}, "
-      + "since the backup couldn't be written ({problem.unquoted()})"
+    place = describe_aside(store.undone_path(folder), problem)
+    return "{done}, and the one that it replaced {place}"
   }
 
   match undone.saved {
     :first => done
     :replaced => "{done}, and the one that it replaced is in {store.backup_path(folder).display()}"
     :mended => "{done}, and the damaged file is in {store.damaged_path(folder).display()}"
-    :unchanged => describe_save(folder, :unchanged)
+    :unchanged => describe_save(folder, undone)
   }
 }
 

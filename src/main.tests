@@ -280,13 +280,13 @@ test "a draft that nobody overtook needs no confirming, unless it was renamed" w
 test "of two planners at once, neither loses their work" with scenarios {
   other_grid = new_grid.replace("R55", "L70")
   with_bay([Turn { typed: new_grid }, Turn { typed: other_grid }], () => {
-    operation = each(1..=100)
+    operation = each(1..=140)
 
     // The pause stays under 30s, after which a stalled read fails as it would on a dead disk.
     (first, paused) =
       sim.pause_at_file_operation(operation, 10s, () => run_command("bay"), _ => run_command("bay"))
 
-    if operation == 100 { expect paused is none }  // So no operation was left out.
+    if operation == 140 { expect paused is none }  // So no operation was left out.
     second = paused else return
     pattern = read_file("bay/pattern.txt")
     backup = read_file("bay/pattern.txt.bak")
@@ -307,7 +307,7 @@ test "of three planners at once, the backup is the pattern before the last" with
   run_as_written()  // The test of two planners already tries damaged inputs.
   grids: List<Text> = ["R55", "L70", "L50"].map(rod => new_grid.replace("R55", rod))
   with_bay(grids.map(grid => Turn { typed: grid }), () => {
-    operation = each(1..=100)
+    operation = each(1..=140)
     (first, paused) = sim.pause_at_file_operation(
       operation,
       10s,
@@ -315,7 +315,7 @@ test "of three planners at once, the backup is the pattern before the last" with
       _ => { [run_command("bay"), run_command("bay")] },
     )
 
-    if operation == 100 { expect paused is none }  // So no operation was left out.
+    if operation == 140 { expect paused is none }  // So no operation was left out.
     others = paused else return
     var kept = List<Text?>()
     for run in [first, others[0], others[1]] {
@@ -349,11 +349,13 @@ test "whenever the disk starts to fail, the edits are saved, kept or printed" wi
     }
 
     pattern = read_file("bay/pattern.txt")
-    expect pattern == old_grid
-      or (is_sound and pattern == bad_grid and read_file("bay/pattern.txt.bak") == old_grid)
+    copies = [read_file("bay/pattern.txt.bak"), read_file("bay/pattern.txt.replaced")]
+    expect is_untouched() or (is_sound and pattern == bad_grid and copies.has(old_grid))
 
     if exit_code == 0 {
+      place = if copies[0] == old_grid { "bak" } else { "replaced" }
       expect pattern == bad_grid
+      expect planner.stderr().contains("the old pattern is in bay/pattern.txt.{place}")
     } else if planner.stderr().contains("add --resume") {
       expect read_file(draft_named_in(planner.stderr())) == Planner.grids_seen()[1]
     } else {
@@ -446,7 +448,7 @@ test "whenever a signal comes, the edits are saved or kept" with scenarios {
     planner = start_command("bay")
     _ = tasks.sleep(10s)
     signal = each(unix.SignalKind.int, :term, :hup)
-    operation = each(1..=80)
+    operation = each(1..=120)
     (exit_code, paused) = sim.pause_at_file_operation(
       operation,
       10s,
@@ -454,7 +456,7 @@ test "whenever a signal comes, the edits are saved or kept" with scenarios {
       _ => planner.signal(signal),
     )
 
-    if operation == 80 { expect paused is none }  // So no operation was left out.
+    if operation == 120 { expect paused is none }  // So no operation was left out.
     expect exit_code is not none
     if read_file("bay/pattern.txt") == new_grid {
       expect read_file("bay/pattern.txt.bak") == old_grid
@@ -890,7 +892,7 @@ test "a sheet that's printed during a save is that of the old pattern or the new
   run_as_written()
   with_bay([Turn { typed: new_grid }], () => {
     earlier = run_command("bay --sheet")
-    operation = each(1..=100)
+    operation = each(1..=140)
     (planner, paused) = sim.pause_at_file_operation(
       operation,
       10s,
@@ -898,7 +900,7 @@ test "a sheet that's printed during a save is that of the old pattern or the new
       _ => run_command("bay --sheet"),
     )
 
-    if operation == 100 { expect paused is none }  // So no operation was left out.
+    if operation == 140 { expect paused is none }  // So no operation was left out.
     during = paused else return
     expect planner.exit_code == 0 and during.exit_code == 0
     expect during == earlier or during == run_command("bay --sheet")
@@ -1148,7 +1150,7 @@ test "whenever a signal comes, an undo changes neither file or swaps them" with 
   run_as_written()
   with_mistake(() => {
     planner = start_command("bay --undo")
-    operation = each(1..=150)
+    operation = each(1..=200)
     (_, paused) = sim.pause_at_file_operation(
       operation,
       1s,
@@ -1157,7 +1159,7 @@ test "whenever a signal comes, an undo changes neither file or swaps them" with 
     )
 
     if operation == 1 { expect paused is not none }
-    if operation == 150 { expect paused is none }  // So no operation was left out.
+    if operation == 200 { expect paused is none }  // So no operation was left out.
     expect holds(mistaken_grid, backup: previous_grid)
       or holds(previous_grid, backup: mistaken_grid)
   })
@@ -1165,12 +1167,13 @@ test "whenever a signal comes, an undo changes neither file or swaps them" with 
 
 // One is paused at each file operation in turn, while the other runs.
 test "of an undo and a save at once, neither loses the other's work" with scenarios {
+  set_time_limit(120s)
   run_as_written()
   with_bay([Turn { typed: new_grid }], () => {
     write_file("bay/pattern.txt.bak", second_grid)
     is_undo_paused = each(false, true)
     commands = if is_undo_paused { ("bay --undo", "bay") } else { ("bay", "bay --undo") }
-    operation = each(1..=150)
+    operation = each(1..=200)
     (first, paused) = sim.pause_at_file_operation(
       operation,
       5s,  // After 10s, a wait for the lock is logged.
@@ -1178,7 +1181,7 @@ test "of an undo and a save at once, neither loses the other's work" with scenar
       _ => run_command(commands.1),
     )
 
-    if operation == 150 { expect paused is none }  // So no operation was left out.
+    if operation == 200 { expect paused is none }  // So no operation was left out.
     second = paused else return
     (undoer, planner) = if is_undo_paused { (first, second) } else { (second, first) }
     second_count = "  length  rods\n 2400 mm     2\n   total     2\n"
@@ -1199,9 +1202,10 @@ test "of an undo and a save at once, neither loses the other's work" with scenar
 }
 
 test "of two undos at once, one is refused or the second takes the first back" with scenarios {
+  set_time_limit(120s)
   run_as_written()
   with_mistake(() => {
-    operation = each(1..=150)
+    operation = each(1..=200)
     (first, paused) = sim.pause_at_file_operation(
       operation,
       10s,
@@ -1209,7 +1213,7 @@ test "of two undos at once, one is refused or the second takes the first back" w
       _ => run_command("bay --undo"),
     )
 
-    if operation == 150 { expect paused is none }  // So no operation was left out.
+    if operation == 200 { expect paused is none }  // So no operation was left out.
     second = paused else return
     outcomes = [(first.exit_code, first.stdout), (second.exit_code, second.stdout)].sorted()
     if holds(previous_grid, backup: mistaken_grid) {

@@ -24,7 +24,7 @@ fn approved(text: Str) -> Approved {
   approve(Bay.parse("stack,height\n02,1", bridge_csv), pattern_of(text))
 }
 
-fn save_now(text: Str) -> Saved { save("bay", read_pattern("bay"), approved(text)) }
+fn save_now(text: Str) -> Saved { save("bay", read_pattern("bay"), approved(text)).saved }
 
 fn holds(pattern: Str, backup: Str) -> Bool {
   io.read_text("bay/pattern.txt") == pattern and io.read_text("bay/pattern.txt.bak") == backup
@@ -48,20 +48,22 @@ test "if the backup can't be made, the old pattern stays" {
   expect io.read_text("bay/pattern.txt") == current
 }
 
-test "a power cut at any point leaves the old pattern in its place or in the backup" {
+test "a power cut at any point of a save loses neither the old pattern nor its backup" {
   cut_after = each(0..=20)
   Disk.power_loss_after = cut_after
-  is_saved = (save_now(newer) == :replaced) catch _ { false }
+  outcome = some(save("bay", read_pattern("bay"), approved(newer))) catch _ { none }
+  is_saved = outcome == Outcome { saved: :replaced }
   Disk.restart(each(0..10))
 
   if cut_after == 20 { expect is_saved }  // So no step of the save was left out.
+  is_set_aside = holds(newer, backup: older) and bytes_in("pattern.txt.replaced") == current.bytes
   expect holds(newer, backup: current)
-    or (not is_saved and (holds(current, backup: older) or holds(current, backup: current)))
+    or (not is_saved and (holds(current, backup: older) or is_set_aside))
 }
 
 test "the first pattern needs no backup" {
   io.make_folders("new")
-  expect save("new", read_pattern("new"), approved(newer)) == :first
+  expect save("new", read_pattern("new"), approved(newer)).saved == :first
   expect io.list_names("new") == ["pattern.txt"]
 }
 
@@ -335,17 +337,18 @@ test "a copy that can't have the pattern's group isn't opened to another" {
 
   // The pattern can't keep its group either.
   expect save_now(newer) fails io.Error { reason: :denied, .. }
-  expect access_to("bay/pattern.txt.bak") == (0o600, 5, 5)
+  expect access_to("bay/pattern.txt.bak") == (0o644, 5, 5) and holds(current, backup: older)
+  expect io.list_names("bay") == ["pattern.txt", "pattern.txt.bak"]
 }
 
-fn undo_now() -> Undone {
+fn undo_now() -> Outcome {
   backup = read_backup("bay")
   bytes = backup.bytes else panic("there's a backup")
   put_back("bay", read_pattern("bay"), backup, approved(bytes.utf8_lossy()))
 }
 
 test "an undo swaps the pattern with the backup, and leaves no other file" {
-  expect undo_now() == Undone { saved: :replaced }
+  expect undo_now() == Outcome { saved: :replaced }
   expect holds(older, backup: current)
   expect io.list_names("bay") == ["pattern.txt", "pattern.txt.bak"]
 }
@@ -354,13 +357,13 @@ test "an undo to the same rods writes nothing" {
   respelled = "tier 2\n1 l35\n"
   io.save("bay/pattern.txt.bak", respelled)
   writes = Disk.write_at.calls.size
-  expect undo_now() == Undone { saved: :unchanged }
+  expect undo_now() == Outcome { saved: :unchanged }
   expect holds(current, backup: respelled) and Disk.write_at.calls.size == writes
 }
 
 test "an undo copies a damaged pattern apart, and the backup stays" {
   io.save("bay/pattern.txt", "tier")
-  expect undo_now() == Undone { saved: :mended }
+  expect undo_now() == Outcome { saved: :mended }
   expect holds(older, backup: older) and bytes_in("pattern.txt.damaged") == "tier".bytes
 }
 
@@ -382,11 +385,11 @@ test "a power cut at any point of an undo loses neither pattern" {
   Disk.restart(each(0..10))
 
   // So no step of the undo was left out.
-  if cut_after == 30 { expect undone == Undone { saved: :replaced } }
+  if cut_after == 30 { expect undone == Outcome { saved: :replaced } }
 
   is_set_aside = holds(older, backup: older) and bytes_in("pattern.txt.undone") == current.bytes
   expect holds(older, backup: current)
-    or (undone != Undone { saved: :replaced } and is_set_aside)
+    or (undone != Outcome { saved: :replaced } and is_set_aside)
     or (undone is none and holds(current, backup: older))
 }
 
@@ -455,7 +458,7 @@ test "an undo follows the links of a pattern and a backup that are kept elsewher
   file_details.make_symlink("kept/pattern.txt", "bay/pattern.txt")
   file_details.make_symlink("kept/pattern.txt.bak", "bay/pattern.txt.bak")
 
-  expect undo_now() == Undone { saved: :replaced }
+  expect undo_now() == Outcome { saved: :replaced }
   expect bytes_in("kept/pattern.txt") == older.bytes
   expect bytes_in("kept/pattern.txt.bak") == current.bytes
 }
@@ -504,6 +507,7 @@ fn run_with_mishap(job: Job, pattern: Str) {
   io.save("bay/pattern.txt", pattern)
   file_details.chmod("bay/pattern.txt", 0o664)
   file_details.chmod("bay/pattern.txt.bak", 0o666)
+  io.sync_tree("bay")
   mishap = each(Mishap.all)
   last_step = if mishap is :failed_call { 200 } else { 40 }
   step = each(0..=last_step)
@@ -543,4 +547,27 @@ test "however a save ended, once it has replaced the pattern an undo brings back
   }
 
   expect undo_now().saved == :replaced and holds(current, backup: newer)
+}
+
+test "what a killed save left of a new pattern.txt doesn't stop a colleague" {
+  file_details.chmod("bay/pattern.txt", 0o664)
+  io.save_private("bay/.pattern.txt.notes", "mine")
+  io.save_private("bay/leftover", "")
+  io.rename("bay/leftover", "bay/.pattern.txt.892e304fad49be8f.saving~")
+
+  shut_out_of_private_files()
+  expect save_now(newer) == :replaced
+  expect io.list_names("bay") == [".pattern.txt.notes", "pattern.txt", "pattern.txt.bak"]
+}
+
+test "a save doesn't put its copies in another of the bay's files" {
+  for name in ["stacks.csv", "bridge.csv"] { io.save("bay/{name}", name) }
+  name = each(io.list_names("bay"))
+  had = io.read_text("bay/{name}")
+  copy_name: Str = each("pattern.txt.replaced", "pattern.txt.part")
+  io.rename("bay/{name}", "bay/{copy_name}")
+  file_details.make_symlink_below(io.Folder.open_to_edit("bay"), name, copy_name)
+
+  expect save_now(newer) fails io.Error { reason: :link, .. }
+  expect holds(current, backup: older) and io.read_text("bay/{name}") == had
 }
