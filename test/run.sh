@@ -88,3 +88,15 @@ rm bay/pattern.txt
 diff mistake bay/pattern.txt
 test ! -e bay/pattern.txt.undone
 test "$(ls -l bay/pattern.txt* | grep -c '^-rw-r-----')" = 3
+
+# In the temporary folder too, a backup that's linked to another bay's pattern isn't followed.
+cp -R bay drafts/near
+cp -R bay drafts/far
+cp first drafts/far/pattern.txt
+ln -sf ../far/pattern.txt drafts/near/pattern.txt.bak
+code=0
+EDITOR='cp second' "$PROGRAM" drafts/near > out 2> err || code=$?
+test "$code" = 2
+grep -q '^lash: drafts/near/pattern.txt.bak' err
+diff first drafts/far/pattern.txt
+diff mistake drafts/near/pattern.txt
