@@ -571,3 +571,53 @@ test "a save doesn't put its copies in another of the bay's files" {
   expect save_now(newer) fails io.Error { reason: :link, .. }
   expect holds(current, backup: older) and io.read_text("bay/{name}") == had
 }
+
+// Which jobs need each file, if pattern.txt is whole and if it's damaged.
+table Linked | file: Str              | if_whole: List<Job> | if_damaged: List<Job> {
+  stacks     | "stacks.csv"           | [:saving, :undoing] | [:saving, :undoing]
+  bridge     | "bridge.csv"           | [:saving, :undoing] | [:saving, :undoing]
+  pattern    | "pattern.txt"          | [:saving, :undoing] | [:saving, :undoing]
+  backup     | "pattern.txt.bak"      | [:saving, :undoing] | [:saving, :undoing]
+  damaged    | "pattern.txt.damaged"  | [:undoing]          | [:saving, :undoing]
+  unfinished | "pattern.txt.part"     | [:saving, :undoing] | [:saving, :undoing]
+  replaced   | "pattern.txt.replaced" | [:saving, :undoing] | [:saving, :undoing]
+  undone     | "pattern.txt.undone"   | [:undoing]          | [:undoing]
+}
+
+table WayOut  | target: Path {
+  relative    | "../bay-26/pattern.txt"
+  absolute    | "/here/bay-26/pattern.txt"
+  dangling    | "../bay-26/missing"
+  by_folder   | "neighbor/pattern.txt"
+  by_dangling | "hop"
+}
+
+// The fake disk has no limits to stop a link, just as the temporary folder has none.
+//
+// The harm to avoid: work in one bay changes another, or goes by another's files.
+test "whichever file is linked out of the bay, a job that needs it is refused and changes nothing" {
+  (linked, copied, job) = (each(Linked.all), each(Copied.all), each(Job.all))
+  io.save("bay/stacks.csv", "stack,height\n02,1")
+  io.save("bay/bridge.csv", bridge_csv)
+  io.save("bay/pattern.txt", copied.text)
+  io.make_folders("bay-26")
+  io.save("bay-26/pattern.txt", "tier   02\n   1  L41\n")
+  file_details.make_symlink("../bay-26", "bay/neighbor")
+  file_details.make_symlink("../bay-26/missing", "bay/hop")
+  file_details.make_symlink(each(WayOut.all).target, "bay/link")
+  io.rename("bay/link", "bay/{linked.file}")
+  had = copy Fs.files
+
+  is_needed = (if copied is :whole { linked.if_whole } else { linked.if_damaged }).has(job)
+  {
+    _ = read_bay("bay")
+    job.run()
+  } catch e {
+    expect is_needed and Fs.files == had
+    expect e is io.Error(problem) and problem.path.cut(' ').0 == "bay/{linked.file}"
+    return
+  }
+
+  expect not is_needed and io.list_names("bay-26") == ["pattern.txt"]
+  expect Fs.files["bay-26/pattern.txt"] == had["bay-26/pattern.txt"]
+}
