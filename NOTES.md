@@ -89,9 +89,10 @@ None.
   The grid isn't saved until that line is deleted, and the cells that still differ are then printed.
   A cell that can't be read counts as differing. A draft of such a draft ends with `.stale`, and
   asks again.
-- None of a bay's files can be a symbolic link to a file outside its folder. A save is refused if the
-  copy that it has to write is the same file as pattern.txt or a table. So is one whose damaged copy
-  is the same file as the backup, even by a link to a file that isn't there yet.
+- A run that needs one of the bay's files refuses it if it's a symbolic link out of the bay's folder,
+  wherever that folder is, and even if the link leads to nothing yet.
+- A save is refused if the copy that it has to write is the same file as pattern.txt or a table. So
+  is one whose copy is the same file as the backup, even by a link to a file that isn't there yet.
 - The sheet needs no column or row for what was loaded after the save. A stack or tier that has gone
   matters only if it had rods.
 - `--sheet` refuses `--resume` before it reads anything, and a bad table before it looks at

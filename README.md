@@ -124,7 +124,8 @@ If lash says that the undo may not have finished, pattern.txt may be either one,
 | pattern.txt.replaced | the pattern that a save was replacing, if it couldn't finish |
 | pattern.txt.undone | the pattern that an undo was replacing, if it couldn't finish |
 
-When a copy is written, it gets pattern.txt's permissions, whatever an older copy had.
+When a copy is written, it gets pattern.txt's permissions, whatever an older copy had. A symbolic
+link out of the bay's folder is refused, with exit code 2.
 
 To take an eye out, as when it's broken, delete each of its rows from bridge.csv. The tables have no
 comments, so a row of either whose first cell begins with `#` is refused, with exit code 2.
@@ -135,7 +136,7 @@ cuts in a table can go unnoticed, and a table needs no last line break.
 ## What's proved
 
 These rules start from what lash has read from the two tables. They also assume that none of a bay's
-files is a link to another file that matters, such as another bay's pattern.
+files is a link to another of them.
 
 Checking a grid:
 
@@ -194,8 +195,8 @@ Undoing:
 ## What's only tested
 
 - That each option runs the job that it names, in the bay that was given.
-- Reading the two tables, the names of a bay's files, and refusing a copy that's linked to another of
-  them.
+- Reading the two tables, the names of a bay's files, and refusing a file that's linked to another of
+  them or out of the bay.
 - The permissions of the copies, and of a pattern.txt that an undo makes again.
 - That nothing which a failed save or undo leaves behind stops a colleague, and that an undo after a
   save that was cut off brings back the right pattern.

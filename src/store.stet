@@ -28,26 +28,45 @@ pub fn read_bay(folder: Path) -> Bay {
   Bay.parse(io.read_text("{folder}/{stacks_file}"), io.read_text("{folder}/{bridge_file}"))
 }
 
-pub fn read_pattern(folder: Path) -> Snapshot { file_changes.snapshot(pattern_path(folder)) }
+// The limits in package.stet don't stop such a link if the bay is in the temporary folder. The
+// tables need no check, since a name that's put into a path can never lead out of its folder.
+fn check_stays_in_bay(folder: Path, path: Path) {
+  if io.stat_no_follow(path)?.kind != :link { return }
+
+  // `is_within` doesn't follow a link to a missing file, but a save would.
+  target = if io.stat(path) is none { file_details.resolve_link(path) } else { path }
+  if not io.is_within(target, folder) {
+    fail io.Error { path: "{path.display()} (a link out of the bay's folder)", reason: :denied }
+  }
+}
+
+fn read_file(folder: Path, path: Path) -> Snapshot {
+  check_stays_in_bay(folder, path)
+  file_changes.snapshot(path)
+}
+
+pub fn read_pattern(folder: Path) -> Snapshot { read_file(folder, pattern_path(folder)) }
 
 // A save that was cut off after it replaced pattern.txt has left the true backup set aside. One
 // that was cut off sooner has only left a spare copy of pattern.txt.
 fn read_waiting_backup(folder: Path) -> Snapshot? {
   claim if succeeds and result is some(file) { file.bytes is some(bytes) and is_whole(bytes) }
 
-  file = file_changes.snapshot(replaced_path(folder))
+  file = read_file(folder, replaced_path(folder))
   bytes = try file.bytes
   if read_saved(bytes.utf8_lossy()) is none { return none }
   if read_pattern(folder).bytes == file.bytes { none } else { file }
 }
 
 pub fn read_backup(folder: Path) -> Snapshot {
-  read_waiting_backup(folder) else file_changes.snapshot(backup_path(folder))
+  read_waiting_backup(folder) else read_file(folder, backup_path(folder))
 }
 
 // A bay that has no pattern.txt has lost it if there's a backup, and is otherwise new.
 pub fn is_lost(folder: Path, seen: Snapshot) -> Bool {
-  seen.bytes is none and io.stat(backup_path(folder)) is not none
+  if seen.bytes is not none { return false }
+  check_stays_in_bay(folder, backup_path(folder))
+  io.stat(backup_path(folder)) is not none
 }
 
 spec fn is_print_of(file: [u8], pattern: Pattern) -> Bool {
@@ -89,7 +108,9 @@ fn same_file_error(copy_path: Path, other: Path) -> io.Error {
 }
 
 // Even a copy that's missing could be made, by a link between it and the one that's written.
-fn check_apart(written: Path, other: Path) {
+fn check_apart(folder: Path, written: Path, other: Path) {
+  check_stays_in_bay(folder, written)
+  check_stays_in_bay(folder, other)
   if io.is_same_file(written, other) or destination(written) == destination(other) {
     fail same_file_error(written, other)
   }
@@ -97,6 +118,7 @@ fn check_apart(written: Path, other: Path) {
 
 // Links are followed, so a copy that's linked to one of these would overwrite it.
 fn check_is_only_a_copy(folder: Path, copy_path: Path) {
+  check_stays_in_bay(folder, copy_path)
   for file in [pattern_path(folder), "{folder}/{stacks_file}", "{folder}/{bridge_file}"] {
     if io.is_same_file(copy_path, file) { fail same_file_error(copy_path, file) }
   }
@@ -112,7 +134,7 @@ fn check_replaceable(folder: Path, copy_path: Path) {
 fn is_left_over(folder: Path, path: Path) -> Bool {
   if not io.exists(path) { return false }
   check_is_only_a_copy(folder, path)
-  check_apart(path, backup_path(folder))
+  check_apart(folder, path, backup_path(folder))
   true
 }
 
@@ -233,7 +255,7 @@ fn kind_of_save(folder: Path, seen: Snapshot, approved: Approved) -> Saved {
 fn set_aside(folder: Path, seen: Snapshot, saved: Saved, whole_copy: Path) -> Path? {
   old_text = try seen.bytes
   copy_path = if saved is :mended { damaged_path(folder) } else { whole_copy }
-  check_apart(copy_path, backup_path(folder))
+  check_apart(folder, copy_path, backup_path(folder))
   save_copy(folder, copy_path, old_text)
   copy_path
 }
@@ -307,6 +329,12 @@ pub fn save(
           is_place_for(to, old_text, folder, replaced_path(folder)) and contents == old_text
         }
       }
+  }
+
+  // No link is written through until it's known to stay in the bay.
+  claim before move_to(place, _) { check_stays_in_bay(folder, place) returned _ }
+  claim before Snapshot.replace_if_unchanged(_, path, _, _) {
+    check_stays_in_bay(folder, path) returned _
   }
 
   // Nothing else is written but the approved pattern and that copy.
@@ -408,6 +436,12 @@ pub fn put_back(folder: Path, seen: Snapshot, backup: Snapshot, approved: Approv
       }
   }
 
+  // No link is written through until it's known to stay in the bay.
+  claim before move_to(place, _) { check_stays_in_bay(folder, place) returned _ }
+  claim before Snapshot.replace_if_unchanged(_, path, _, _) {
+    check_stays_in_bay(folder, path) returned _
+  }
+
   // It's replaced by the approved pattern, unless it has those rods, and then nothing is written.
   claim before Snapshot.replace_if_unchanged(_, _, text, _) {
     is_print_of(text, approved.pattern) and not already_has(seen, approved.pattern)
@@ -461,8 +495,8 @@ pub fn put_back(folder: Path, seen: Snapshot, backup: Snapshot, approved: Approv
 
   _lock = io.lock("{folder}/")
   if read_backup(folder).bytes != backup.bytes { fail io.error(backup_path(folder), :changed) }
-  check_apart(undone_path(folder), backup_path(folder))
-  check_apart(undone_path(folder), damaged_path(folder))
+  check_apart(folder, undone_path(folder), backup_path(folder))
+  check_apart(folder, undone_path(folder), damaged_path(folder))
 
   saved = kind_of_save(folder, seen, approved)
   if saved is :unchanged { return Outcome { saved } }

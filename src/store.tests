@@ -590,6 +590,7 @@ table WayOut  | target: Path {
   dangling    | "../bay-26/missing"
   by_folder   | "neighbor/pattern.txt"
   by_dangling | "hop"
+  by_both     | "neighbor/missing"
 }
 
 // The fake disk has no limits to stop a link, just as the temporary folder has none.
