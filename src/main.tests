@@ -1387,3 +1387,10 @@ test "whatever is opened, a lost or damaged pattern stays until a ?? line is del
     expect holds(new_grid, held.backup)
   })
 }
+
+test "if only the move to the backup fails, a save says where the old pattern is" {
+  problem = io.error("bay/pattern.txt.bak", :denied)
+  expect describe_save("bay", store.Outcome { saved: :replaced, backup_problem: problem })
+    == "saved bay/pattern.txt, and the old pattern is in bay/pattern.txt.replaced, "
+      + "since the backup couldn't be written (bay/pattern.txt.bak: access is denied)"
+}
