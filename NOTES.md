@@ -71,7 +71,7 @@ None.
   write the backup, nothing is saved. If only its move to the backup fails, the save succeeds.
 - If pattern.txt then can't be written, the copy is removed again, even one that had replaced an
   older pattern.txt.damaged or pattern.txt.undone.
-- A planner who can't give a file pattern.txt's group is refused, if that group has rights of its own.
+- A planner who can't keep pattern.txt's group is refused, if that group has rights of its own.
 - If the disk won't give a copy pattern.txt's permissions, it's private to the planner. One that a
   save doesn't write keeps the permissions that it has.
 - pattern.txt.replaced counts as the backup while it's whole and differs from pattern.txt. The next

@@ -136,7 +136,7 @@ cuts in a table can go unnoticed, and a table needs no last line break.
 ## What's proved
 
 These rules start from what lash has read from the two tables. They also assume that none of a bay's
-files is a link to another of them.
+files is a link to another of them, or out of the bay.
 
 Checking a grid:
 
@@ -175,8 +175,8 @@ The count and the sheet:
 - The count is that of the saved pattern. It has each rod once, under the length in the first row of
   bridge.csv that reaches it, with the lengths from the shortest up, and then the total.
 - No rod is counted as shorter than 1000 mm.
-- A sheet is printed only for a whole pattern.txt, and only if each of its rods can be rigged
-  by the tables that were read in that run. Printing it writes no file and runs no editor.
+- A sheet is printed only for a whole pattern.txt, and only if each of its rods can be rigged by the
+  tables that were read in that run. Printing it writes no file and runs no editor.
 - The list of rods that the sheet is made from has each saved rod exactly once and no other, with the
   length that it's counted under. Stacks are in the order of stacks.csv, each from its lowest tier
   up, with port before starboard. Printing that list, and the count below it, is only tested.
@@ -199,7 +199,7 @@ Undoing:
   them or out of the bay.
 - The permissions of the copies, and of a pattern.txt that an undo makes again.
 - That nothing which a failed save or undo leaves behind stops a colleague, and that an undo after a
-  save that was cut off brings back the right pattern.
+  save that was cut off takes the right file for the backup.
 - Putting the text that the editor first opens together, and holding it back if the pattern is lost
   or damaged.
 - That a refreshed `#top` line has the right heights, and nothing else.

@@ -128,3 +128,10 @@ Each of these was tried. They may be what you want, but could hurt a planner or 
 | stacks.csv cut at a line's end, or with `"` for "ditto" in a notes column on two rows running | A loaded stack drops out, and the pattern is saved without it. There's no warning unless it had rods | Warn of a stack that has eyes but isn't in stacks.csv |
 | Running `--undo` twice for one mistake, as two planners might | Both say "put back the previous pattern", and the mistake is the saved pattern again. This is an open question in NOTES.md | Print the cells that an undo changed |
 | Lowering a stack while a save waits for the folder's lock | A rod above the new height is saved and counted, with exit code 0. `--sheet` then refuses it | Read the tables again once the lock is held |
+
+## Since those reviews
+
+Both of the second review's bugs have been mended. So have these cases, as the owner decided: a lost
+or misplaced row, a missing pattern that has a backup, a save that finds the disk full, a save or an
+undo from outside pattern.txt's group, and a `#` before an eye's row. An undo keeps its two rules that
+were open questions. The third review's bug, a bay whose path ends with `/.`, is still open.
