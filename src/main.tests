@@ -278,6 +278,7 @@ test "a draft that nobody overtook needs no confirming, unless it was renamed" w
 
 // The first planner is paused at each file operation in turn, while the second one edits and saves.
 test "of two planners at once, neither loses their work" with scenarios {
+  set_time_limit(120s)
   other_grid = new_grid.replace("R55", "L70")
   with_bay([Turn { typed: new_grid }, Turn { typed: other_grid }], () => {
     operation = each(1..=140)
