@@ -1395,3 +1395,96 @@ test "if only the move to the backup fails, a save says where the old pattern is
     == "saved bay/pattern.txt, and the old pattern is in bay/pattern.txt.replaced, "
       + "since the backup couldn't be written (bay/pattern.txt.bak: access is denied)"
 }
+
+test "an undo after a save that was cut off brings back the pattern that it replaced"
+    with scenarios {
+  with_saved(bay_22_grid, () => {
+    replaced = "tier   04   02   01   03\n   4    .    .    .    .\n   3  L60    .    .    .\n"
+      + "   2    .  X40    .    .\n   1    .    .    .    .\n"
+    write_file("bay/pattern.txt.replaced", replaced)
+    write_file("bay/pattern.txt.bak", mistaken_grid)
+
+    expect run_command("bay --undo") == CommandResult {
+      stdout: "  length  rods\n 2400 mm     2\n 4600 mm     1\n   total     3\n",
+      stderr: swapped_line,
+    }
+
+    expect holds(replaced, backup: bay_22_grid) and read_file("bay/pattern.txt.replaced") is none
+    expect run_command("bay --undo") == CommandResult {
+      stdout: "  length  rods\n 2400 mm     1\n   total     1\n",
+      stderr: swapped_line,
+    }
+  })
+}
+
+test "a spare copy of the pattern isn't taken for the backup" with scenarios {
+  with_saved(bay_22_grid, () => {
+    write_file("bay/pattern.txt.replaced", bay_22_grid)
+    write_file("bay/pattern.txt.bak", mistaken_grid)
+
+    expect run_command("bay --undo")
+      == CommandResult { stdout: mistaken_count, stderr: swapped_line }
+    expect holds(mistaken_grid, backup: bay_22_grid)
+  })
+}
+
+test "after an undo is refused, the sheet is still that of the saved pattern" with scenarios {
+  with_saved(bay_22_grid, () => {
+    write_file("bay/stacks.csv", bay_22_stacks.replace("01,4", "01,2"))
+    write_file("bay/pattern.txt.bak", mistaken_grid)
+
+    run = run_command("bay --undo")
+    expect run.exit_code == 1 and run.stdout == ""
+    expect run.stderr.contains("stack 01, tier 3, R70: the stack is only loaded to tier 2")
+
+    stdout = """
+      Rigging sheet for bay
+      {sheet_columns}
+         04     2       port     45  2400 mm
+
+        length  rods
+       2400 mm     1
+         total     1
+
+      """
+
+    expect run_command("bay --sheet") == CommandResult { stdout }
+  })
+}
+
+test "a pattern that was written by hand, with comments, has a sheet" with scenarios {
+  pattern =
+    "# Checked at the berth.\ntier 3 1 2 4\n\n3 . . . r55\n2 . l50 . .\n1 . . . .\n#top 1 4 4 3\n"
+  with_saved(pattern, () => {
+    stdout = """
+      Rigging sheet for bay
+      {sheet_columns}
+         04     3  starboard     55  4600 mm
+         01     2       port     50  2400 mm
+
+        length  rods
+       2400 mm     1
+       4600 mm     1
+         total     2
+
+      """
+
+    expect run_command("bay --sheet") == CommandResult { stdout }
+  })
+}
+
+test "a stack that's listed twice, or whose row begins with #, is refused" with scenarios {
+  with_saved(bay_22_grid, () => {
+    (stacks, problem) = each(
+      ("{bay_22_stacks}4,2\n", "stack 4 is listed twice"),
+      (
+        bay_22_stacks.replace("03,1", "#03,1"),
+        "a row begins with #, on line 5. To take it out, delete it",
+      ),
+    )
+
+    write_file("bay/stacks.csv", stacks)
+    expect run_command(each("bay --sheet", "bay --undo"))
+      == CommandResult { exit_code: 2, stderr: "lash: stacks.csv: {problem}\n" }
+  })
+}
