@@ -1,4 +1,6 @@
-// The files in a bay's folder.
+// Saving a bay's pattern, and undoing a save.
+part store/bay_folder, store/copies, store/leftovers, store/links
+
 import file_changes { Snapshot }
 import file_details
 import file_trees
@@ -8,66 +10,6 @@ import ./bay { Bay, bridge_file, stacks_file }
 import ./grid
 import ./pattern { Pattern, has_same_rods, is_same }
 import ./worksheet { fit_to_bay, read_saved, runs_down }
-
-pub fn pattern_path(folder: Path) -> Path { "{folder}/pattern.txt" }
-
-pub fn backup_path(folder: Path) -> Path { "{folder}/pattern.txt.bak" }
-
-pub fn damaged_path(folder: Path) -> Path { "{folder}/pattern.txt.damaged" }
-
-// Holds the pattern that a save replaces, until the backup can take it.
-pub fn replaced_path(folder: Path) -> Path { "{folder}/pattern.txt.replaced" }
-
-// Holds the pattern that an undo replaces, until the backup can take it.
-pub fn undone_path(folder: Path) -> Path { "{folder}/pattern.txt.undone" }
-
-// Holds a copy while it's being written.
-fn part_path(folder: Path) -> Path { "{folder}/pattern.txt.part" }
-
-pub fn read_bay(folder: Path) -> Bay {
-  Bay.parse(io.read_text("{folder}/{stacks_file}"), io.read_text("{folder}/{bridge_file}"))
-}
-
-// The limits in package.stet don't stop such a link if the bay is in the temporary folder. The
-// tables need no check, since a name that's put into a path can never lead out of its folder.
-fn check_stays_in_bay(folder: Path, path: Path) {
-  if io.stat_no_follow(path)?.kind != :link { return }
-
-  // `is_within` doesn't follow a link to a missing file, but a save would.
-  target = if io.stat(path) is none { file_details.resolve_link(path) } else { path }
-  if not io.is_within(target, folder) {
-    fail io.Error { path: "{path.display()} (a link out of the bay's folder)", reason: :denied }
-  }
-}
-
-fn read_file(folder: Path, path: Path) -> Snapshot {
-  check_stays_in_bay(folder, path)
-  file_changes.snapshot(path)
-}
-
-pub fn read_pattern(folder: Path) -> Snapshot { read_file(folder, pattern_path(folder)) }
-
-// A save that was cut off after it replaced pattern.txt has left the true backup set aside. One
-// that was cut off sooner has only left a spare copy of pattern.txt.
-fn read_waiting_backup(folder: Path) -> Snapshot? {
-  claim if succeeds and result is some(file) { file.bytes is some(bytes) and is_whole(bytes) }
-
-  file = read_file(folder, replaced_path(folder))
-  bytes = try file.bytes
-  if read_saved(bytes.utf8_lossy()) is none { return none }
-  if read_pattern(folder).bytes == file.bytes { none } else { file }
-}
-
-pub fn read_backup(folder: Path) -> Snapshot {
-  read_waiting_backup(folder) else read_file(folder, backup_path(folder))
-}
-
-// A bay that has no pattern.txt has lost it if there's a backup, and is otherwise new.
-pub fn is_lost(folder: Path, seen: Snapshot) -> Bool {
-  if seen.bytes is not none { return false }
-  check_stays_in_bay(folder, backup_path(folder))
-  io.stat(backup_path(folder)) is not none
-}
 
 spec fn is_print_of(file: [u8], pattern: Pattern) -> Bool {
   any laid_out: Pattern {
@@ -95,115 +37,6 @@ spec fn is_finishing_earlier_save() -> Bool {
     and Snapshot.replace_if_unchanged never called
 }
 
-// The folder and the name that a save would write, even through a link to a missing file.
-fn destination(path: Path) -> (Int, Int, Text) {
-  file_details.with_parent(file_details.resolve_link(path), (parent, name) => {
-    details = file_details.metadata_of(parent)
-    (details.device, details.inode, copy name)
-  })
-}
-
-fn same_file_error(copy_path: Path, other: Path) -> io.Error {
-  io.Error { path: "{copy_path.display()} (the same file as {other.display()})", reason: :link }
-}
-
-// Even a copy that's missing could be made, by a link between it and the one that's written.
-fn check_apart(folder: Path, written: Path, other: Path) {
-  check_stays_in_bay(folder, written)
-  check_stays_in_bay(folder, other)
-  if io.is_same_file(written, other) or destination(written) == destination(other) {
-    fail same_file_error(written, other)
-  }
-}
-
-// Links are followed, so a copy that's linked to one of these would overwrite it.
-fn check_is_only_a_copy(folder: Path, copy_path: Path) {
-  check_stays_in_bay(folder, copy_path)
-  for file in [pattern_path(folder), "{folder}/{stacks_file}", "{folder}/{bridge_file}"] {
-    if io.is_same_file(copy_path, file) { fail same_file_error(copy_path, file) }
-  }
-}
-
-// A rename replaces even a file that this user may not write, so that's checked first.
-fn check_replaceable(folder: Path, copy_path: Path) {
-  check_is_only_a_copy(folder, copy_path)
-  if io.stat(copy_path) is not none { _ = io.open_to_write(copy_path, create: false) }
-}
-
-// Whether a run that was cut off has left this file. It fails if a link has made it more than that.
-fn is_left_over(folder: Path, path: Path) -> Bool {
-  if not io.exists(path) { return false }
-  check_is_only_a_copy(folder, path)
-  check_apart(folder, path, backup_path(folder))
-  true
-}
-
-// Returns false if this user can't give it the original's group. A signal mustn't leave colleagues
-// shut out. If the disk refuses, the file just stays private.
-fn share_like(original: io.File, private: Path) -> Bool {
-  as_cleanup(() => {
-    file_details.copy_permissions(original, io.open_to_write(private, create: false))
-  }) catch _ {
-    true
-  }
-}
-
-// If `place` is a link, it stays one, and the file that it leads to is replaced.
-fn move_to(place: Path, from: Path) {
-  claim if succeeds { file_details.move returned _ }
-  claim before file_details.move(moved, to) {
-    moved == from and last file_details.resolve_link(place) returned file and to == file
-  }
-
-  claim never uses files except [files.read, file_details.move]
-
-  file_details.move(
-    from,
-    file_details.resolve_link(place),
-  ) catch file_details.NotRemoved { cause } {
-    fail cause
-  }
-}
-
-// The copy is private until it has pattern.txt's permissions, and only then gets its name.
-fn save_copy(folder: Path, copy_path: Path, old_text: [u8]) {
-  claim if succeeds { move_to returned _ }
-  claim before move_to(place, from) {
-    place == copy_path and from == part_path(folder) and io.save_private returned _
-  }
-
-  claim before io.save_private(path, contents) {
-    path == part_path(folder) and contents == old_text
-  }
-
-  claim before io.remove(path, _) { path == part_path(folder) }
-  claim never uses files except [
-    files.read,
-    file_details.with_parent,
-    io.open_to_write,
-    io.save_private,
-    io.remove,
-    file_details.copy_permissions,
-    move_to,
-  ]
-
-  // A read-only pattern is refused here, or its copy would be read-only and stop later saves.
-  original = io.open_to_write(pattern_path(folder), create: false)
-  check_replaceable(folder, copy_path)
-  unfinished = part_path(folder)
-  if is_left_over(folder, unfinished) { io.remove(unfinished) }
-  {
-    io.save_private(unfinished, old_text)
-
-    // A new pattern.txt couldn't have that group either.
-    if not share_like(original, unfinished) { fail io.error(pattern_path(folder), :denied) }
-    move_to(copy_path, unfinished)
-  } catch problem {
-    as_cleanup(() => io.remove(unfinished)) catch _ {}
-    fail problem
-  }
-}
-
 fn move_replaced_to_backup(folder: Path) {
   claim before move_to(place, from) {
     place == backup_path(folder) and from == replaced_path(folder)
@@ -215,26 +48,6 @@ fn move_replaced_to_backup(folder: Path) {
     // If only the sync failed, the file will be found under whichever name lasts.
     if io.exists(replaced_path(folder)) { fail problem }
   }
-}
-
-// Clears up after a save that was cut off, before anything else is written.
-fn finish_earlier_save(folder: Path) {
-  claim before io.remove(path, _) {
-    path == replaced_path(folder) and last read_waiting_backup(folder) returned none
-  }
-
-  claim never uses files except [
-    files.read,
-    file_details.with_parent,
-    io.open_to_write,
-    io.remove,
-    move_replaced_to_backup,
-  ]
-
-  if not is_left_over(folder, replaced_path(folder)) { return }
-  if read_waiting_backup(folder) is none { return io.remove(replaced_path(folder)) }
-  check_replaceable(folder, backup_path(folder))
-  move_replaced_to_backup(folder)
 }
 
 pub type Saved = first | replaced | mended | unchanged
@@ -255,36 +68,9 @@ fn kind_of_save(folder: Path, seen: Snapshot, approved: Approved) -> Saved {
 fn set_aside(folder: Path, seen: Snapshot, saved: Saved, whole_copy: Path) -> Path? {
   old_text = try seen.bytes
   copy_path = if saved is :mended { damaged_path(folder) } else { whole_copy }
-  check_apart(folder, copy_path, backup_path(folder))
+  check_not_linked_together(folder, copy_path, backup_path(folder))
   save_copy(folder, copy_path, old_text)
   copy_path
-}
-
-// A disk may report a failure even after pattern.txt has been replaced, and then the copy is
-// needed.
-fn remove_spare_copy(folder: Path, seen: Snapshot, copy_path: Path) {
-  claim before io.remove(path, _) {
-    last read_pattern(folder) returned now
-      and now.bytes == seen.bytes
-      and last file_details.resolve_link(copy_path) returned file
-      and path == file
-  }
-
-  claim never uses files except [files.read, io.remove]
-
-  if read_pattern(folder).bytes == seen.bytes { io.remove(file_details.resolve_link(copy_path)) }
-}
-
-// std writes pattern.txt under a hidden name first. If that was cut off while the file was private,
-// std won't clear it away for anyone else, and refuses their saves. The folder's lock shows that
-// it's not in use.
-fn remove_blocking_leftover(folder: Path) {
-  file_details.with_parent(file_details.resolve_link(pattern_path(folder)), (parent, pattern) => {
-    for name in parent.list_names("") {
-      if not name.starts_with(".{pattern}.") or not file_trees.is_unfinished(name) { continue }
-      _ = parent.open(name) catch io.Error { reason: :denied, .. } { parent.remove(name) }
-    }
-  })
 }
 
 // The mode is only used if there's no pattern.txt yet.
@@ -392,7 +178,7 @@ pub fn save(
   if saved is :unchanged { return Outcome { saved } }
 
   finish_earlier_save(folder)
-  if saved is :replaced { check_replaceable(folder, backup_path(folder)) }
+  if saved is :replaced { check_may_overwrite(folder, backup_path(folder)) }
   aside = set_aside(folder, seen, saved, replaced_path(folder))
   write_pattern(folder, seen, approved, aside)
 
@@ -495,8 +281,8 @@ pub fn put_back(folder: Path, seen: Snapshot, backup: Snapshot, approved: Approv
 
   _lock = io.lock("{folder}/")
   if read_backup(folder).bytes != backup.bytes { fail io.error(backup_path(folder), :changed) }
-  check_apart(folder, undone_path(folder), backup_path(folder))
-  check_apart(folder, undone_path(folder), damaged_path(folder))
+  check_not_linked_together(folder, undone_path(folder), backup_path(folder))
+  check_not_linked_together(folder, undone_path(folder), damaged_path(folder))
 
   saved = kind_of_save(folder, seen, approved)
   if saved is :unchanged { return Outcome { saved } }

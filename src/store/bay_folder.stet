@@ -1,0 +1,50 @@
+// The names of a bay's files, and reading them.
+part of store
+
+pub fn pattern_path(folder: Path) -> Path { "{folder}/pattern.txt" }
+
+pub fn backup_path(folder: Path) -> Path { "{folder}/pattern.txt.bak" }
+
+pub fn damaged_path(folder: Path) -> Path { "{folder}/pattern.txt.damaged" }
+
+// Holds the pattern that a save replaces, until the backup can take it.
+pub fn replaced_path(folder: Path) -> Path { "{folder}/pattern.txt.replaced" }
+
+// Holds the pattern that an undo replaces, until the backup can take it.
+pub fn undone_path(folder: Path) -> Path { "{folder}/pattern.txt.undone" }
+
+// Holds a copy while it's being written.
+fn part_path(folder: Path) -> Path { "{folder}/pattern.txt.part" }
+
+pub fn read_bay(folder: Path) -> Bay {
+  Bay.parse(io.read_text("{folder}/{stacks_file}"), io.read_text("{folder}/{bridge_file}"))
+}
+
+fn read_file(folder: Path, path: Path) -> Snapshot {
+  check_stays_in_bay(folder, path)
+  file_changes.snapshot(path)
+}
+
+pub fn read_pattern(folder: Path) -> Snapshot { read_file(folder, pattern_path(folder)) }
+
+// A save that was cut off after it replaced pattern.txt has left the true backup set aside. One
+// that was cut off sooner has only left a spare copy of pattern.txt.
+fn read_waiting_backup(folder: Path) -> Snapshot? {
+  claim if succeeds and result is some(file) { file.bytes is some(bytes) and is_whole(bytes) }
+
+  file = read_file(folder, replaced_path(folder))
+  bytes = try file.bytes
+  if read_saved(bytes.utf8_lossy()) is none { return none }
+  if read_pattern(folder).bytes == file.bytes { none } else { file }
+}
+
+pub fn read_backup(folder: Path) -> Snapshot {
+  read_waiting_backup(folder) else read_file(folder, backup_path(folder))
+}
+
+// A bay that has no pattern.txt has lost it if there's a backup, and is otherwise new.
+pub fn is_lost(folder: Path, seen: Snapshot) -> Bool {
+  if seen.bytes is not none { return false }
+  check_stays_in_bay(folder, backup_path(folder))
+  io.stat(backup_path(folder)) is not none
+}
