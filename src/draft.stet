@@ -3,7 +3,7 @@ import codec
 import sha256
 import ./grid { cell_code, hold_mark, stack_name }
 import ./pattern { Pattern, differing_cells }
-import ./worksheet { read_saved }
+import ./saved_file { read_saved }
 
 // These comments outlast the errors, which are replaced each time that the grid reopens.
 const warning_mark: Str = "#?"

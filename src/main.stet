@@ -19,8 +19,9 @@ import ./gang
 import ./heights { with_heights }
 import ./pattern { Pattern }
 import ./review { describe_faults, is_sound, review }
+import ./saved_file { read_saved }
 import ./store
-import ./worksheet { read_saved, worksheet }
+import ./worksheet { worksheet }
 
 // A pattern is saved only if it was approved against the latest reading of that bay's tables.
 claim before store.save(folder, _, approved, _) {

@@ -9,7 +9,7 @@ import ./approval { Approved }
 import ./bay { Bay, bridge_file, stacks_file }
 import ./grid
 import ./pattern { Pattern, has_same_rods, is_same }
-import ./worksheet { fit_to_bay, read_saved, runs_down }
+import ./saved_file { fit_to_bay, read_saved, runs_down }
 
 spec fn is_print_of(file: [u8], pattern: Pattern) -> Bool {
   any laid_out: Pattern {

@@ -1,4 +1,4 @@
-import ./pattern { Cell, Stack, Tier }
+import ./pattern { Cell, Row, Stack, Tier }
 import ./samples { bridge_csv, pattern_of, sample_bay }
 
 fn below_instructions(bay: Bay, saved: Str?) -> Text {

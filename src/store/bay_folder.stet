@@ -1,6 +1,8 @@
 // The names of a bay's files, and reading them.
 part of store
 
+import ../saved_file
+
 pub fn pattern_path(folder: Path) -> Path { "{folder}/pattern.txt" }
 
 pub fn backup_path(folder: Path) -> Path { "{folder}/pattern.txt.bak" }

@@ -1,0 +1,74 @@
+// What a pattern.txt or its backup holds, and how a whole one is told from a damaged one.
+import ./bay { Bay }
+import ./grid
+import ./pattern { Cell, Pattern, Row, Stack, Tier, cell_has_its_rods, has_same_rods }
+import ./review { covers }
+
+// It has a row for tier 1, which is last, and each other row is one tier above the next.
+pub spec fn runs_down(pattern: Pattern) -> Bool {
+  rows = pattern.rows
+  rows.size > 0
+    and rows[rows.size - 1].tier == 1
+    and every at in 1..rows.size { rows[at - 1].tier == rows[at].tier + 1 }
+}
+
+// Gives the pattern a cell for every container. The stow may have changed since it was saved, so
+// the grid also stretches to any rod that's now outside it, for the planner to take off.
+pub fn fit_to_bay(bay: Bay, saved: Pattern) -> Pattern {
+  // No saved rod is dropped or moved, and none is made up.
+  claim has_same_rods(result, saved)
+  claim covers(result, bay) and runs_down(result)
+
+  var stacks = bay.loads.map(load => load.stack), top_tier = max(bay.top_tier(), 1)
+  lashings = saved.lashings()
+  for at, lashing in lashings {
+    invariant every load in bay.loads { stacks.has(load.stack) and load.height <= top_tier }
+    invariant every done in lashings[..at] { stacks.has(done.stack) and done.tier <= top_tier }
+
+    stacks.push_unique(lashing.stack)
+    top_tier = max(top_tier, lashing.tier)
+  }
+
+  var fitted = Pattern(stacks) catch _ { panic("each stack was listed once") }
+  for tier in reverse 1..top_tier + 1 {
+    invariant fitted.stacks == stacks and fitted.rows.size == top_tier + 1 - tier
+    invariant every at, row in fitted.rows {
+      row.tier == top_tier - at
+        and every column, cell in row.cells { cell == saved.cell_at(stacks[column], row.tier) }
+    }
+
+    row = Row { tier, cells: stacks.map(stack => saved.cell_at(stack, tier)) }
+    fitted.add_row(row) catch _ { panic("each tier has one row, of the grid's width") }
+  }
+
+  prove every stack: Stack {
+    every tier: Tier { fitted.cell_at(stack, tier) == saved.cell_at(stack, tier) }
+  } by {
+    cell_has_its_rods(saved.cell_at(stack, tier))
+    prove if saved.cell_at(stack, tier) != Cell {} { stacks.has(stack) and tier <= top_tier }
+    prove if tier <= top_tier { fitted.rows[top_tier - tier].tier == tier }
+  }
+
+  fitted
+}
+
+// Returns none if the text is damaged. A saved grid runs down to tier 1 and ends with a line break,
+// so any other may have lost rods.
+pub fn read_saved(text: Str) -> Pattern? {
+  claim if result is some(pattern) {
+    grid.is_grid_of(text, pattern) and runs_down(pattern) and text.ends_with("\n")
+  }
+
+  claim every saved: Pattern {
+    if grid.is_grid_of(text, saved) and runs_down(saved) and text.ends_with("\n") {
+      result == some(saved)
+    }
+  }
+
+  reading = grid.parse(text) catch _ { return none }
+  tiers = reading.pattern.rows.map(row => row.tier)
+  is_whole = not tiers.is_empty()
+    and tiers == List.filled_by(tiers.size, at => tiers.size - at)
+    and text.ends_with("\n")
+  if is_whole and reading.mistakes.is_empty() { reading.pattern } else { none }
+}
