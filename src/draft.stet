@@ -3,7 +3,7 @@ import codec
 import sha256
 import ./grid { cell_code, hold_mark, stack_name }
 import ./pattern { Pattern, differing_cells }
-import ./saved_file { read_saved }
+import ./saved_file { State }
 
 // These comments outlast the errors, which are replaced each time that the grid reopens.
 const warning_mark: Str = "#?"
@@ -21,19 +21,21 @@ pub fn was_begun_from(draft_name: Str, saved: [u8]) -> Bool {
 
 // Describes what would be undone if this pattern took the saved one's place. That includes a rod
 // that was taken off, and would come back.
-pub fn differences(saved: Str?, drafted: Pattern) -> List<Text> {
-  text = saved else return []
-  pattern = read_saved(text) else return ["it's damaged, so its cells can't be compared"]
-  differing_cells(pattern, drafted).map(((stack, tier)) => {
-    theirs = cell_code(pattern.cell_at(stack, tier))
-    yours = cell_code(drafted.cell_at(stack, tier))
-    "stack {stack_name(stack)}, tier {tier}: {theirs} in that pattern, {yours} in yours"
-  })
+pub fn differences(saved: State, drafted: Pattern) -> List<Text> {
+  match saved {
+    :new | :lost => []
+    :damaged(_) => ["it's damaged, so its cells can't be compared"]
+    :whole(pattern) => differing_cells(pattern, drafted).map(((stack, tier)) => {
+      theirs = cell_code(pattern.cell_at(stack, tier))
+      yours = cell_code(drafted.cell_at(stack, tier))
+      "stack {stack_name(stack)}, tier {tier}: {theirs} in that pattern, {yours} in yours"
+    })
+  }
 }
 
 // A cell that can't be read counts as a dot, though it may be a rod once it's mended.
-fn draft_differences(saved: Str?, draft: Str) -> List<Text> {
-  if saved is none { return [] }
+fn draft_differences(saved: State, draft: Str) -> List<Text> {
+  if saved is :new | :lost { return [] }
   unread = "yours has cells that can't be read, so those may differ"
   reading = grid.parse(draft) catch _ { return differences(saved, Pattern.empty()) + [unread] }
   found = differences(saved, reading.pattern)
@@ -56,7 +58,7 @@ fn held_back(text: Str, comments: [Text], request: Str) -> Text {
 }
 
 // Holds a stale draft back if it differs from the saved pattern, and lists how.
-pub fn with_warning(draft: Str, saved: Str?) -> Text {
+pub fn with_warning(draft: Str, saved: State) -> Text {
   bare = without_warning(draft)
   found = draft_differences(saved, bare)
   if found.is_empty() { return bare }

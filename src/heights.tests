@@ -1,5 +1,5 @@
 import ./pattern { Cell, Pattern, Row }
-import ./samples { sample_bay }
+import ./samples { sample_bay, state_of }
 import ./worksheet { worksheet }
 
 fn refreshed(text: Str) -> Text { with_heights(text, sample_bay()) }
@@ -32,7 +32,7 @@ test "a grid that lash lays out is in line, and a refresh leaves it so" (cells: 
   saved.add_row(Row { tier: 2, cells: copy cells[..2] })
   saved.add_row(Row { tier: 1, cells: copy cells[2..] })
 
-  shown = worksheet(sample_bay(), grid.print(saved))
+  shown = worksheet(sample_bay(), state_of(grid.print(saved)))
   lines = shown.lines().last_items(5)
   expect lines.all(line => word_ends(line) == word_ends(lines[0]))
   expect refreshed(shown) == shown

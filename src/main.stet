@@ -19,27 +19,27 @@ import ./gang
 import ./heights { with_heights }
 import ./pattern { Pattern }
 import ./review { describe_faults, is_sound, review }
-import ./saved_file { read_saved }
+import ./saved_file { SavedFile, read_saved }
 import ./store
 import ./worksheet { worksheet }
 
 // A pattern is saved only if it was approved against the latest reading of that bay's tables.
-claim before store.save(folder, _, approved, _) {
+claim before store.save(folder, _, approved) {
   last store.read_bay(folder) returned bay and approved.bay == bay
 }
 
 // That reading was made after the editor last closed.
-claim before store.save(_, _, _, _) {
+claim before store.save(_, _, _) {
   after user.any_editor(_, _, _) returned _ { store.read_bay returned _ }
 }
 
 // It's the pattern in the text that the planner last closed, and that text has nothing else.
-claim before store.save(_, _, approved, _) {
+claim before store.save(_, _, approved) {
   last user.any_editor returned :saved(closed) and is_sound(approved.bay, closed, approved.pattern)
 }
 
 // It replaces only the pattern that was there before the editor first opened.
-claim before store.save(folder, seen, _, _) {
+claim before store.save(folder, seen, _) {
   store.read_pattern.calls.size == 1
     and last store.read_pattern(folder) returned shown
     and seen.bytes == shown.bytes
@@ -214,40 +214,32 @@ fn edit_and_save(options: Options, edit draft: Draft) -> Approved {
 
   folder = options.bay.path()
   bay = store.read_bay(folder)
-  seen = store.read_pattern(folder)
-  is_lost = store.is_lost(folder, seen)
+  seen = store.inspect_pattern(folder)
   old_bytes = seen.bytes else []
-  old_text = seen.bytes.map(bytes => bytes.utf8_lossy())
 
   is_stale = options.resume is some(file) and not was_begun_from(file.path().display(), old_bytes)
   draft.stamp = if is_stale { stale_stamp } else { stamp_of(old_bytes) }
   var opening = if options.resume is some(file) {
     resumed = io.read(file.path()).utf8_lossy()
-    is_damaged = old_text is some(text) and read_saved(text) is none
     if is_stale {
-      with_warning(resumed, old_text)
-    } else if is_damaged {
+      with_warning(resumed, seen.state)
+    } else if seen.state is :damaged(_) {
       with_damage_warning(resumed)
     } else {
       resumed
     }
   } else {
-    worksheet(bay, old_text)
+    worksheet(bay, seen.state)
   }
 
-  if is_lost { opening = with_loss_warning(opening) }
+  if seen.state is :lost { opening = with_loss_warning(opening) }
   approved = edit_until_approved(folder, with_heights(opening, bay), edit draft.edits)
-  saved = store.save(
-    folder,
-    seen,
-    approved,
-    knows_of_loss: is_lost,
-  ) catch io.Error { reason: :changed, .. } {
+  saved = store.save(folder, seen, approved) catch io.Error { reason: :changed, .. } {
     fail Stop.overtaken
   }
 
   tell(describe_save(folder, saved))
-  if is_stale { tell_undone(differences(old_text, approved.pattern)) }
+  if is_stale { tell_undone(differences(seen.state, approved.pattern)) }
   approved
 }
 
@@ -323,7 +315,7 @@ fn run(options: Options) -> u8 {
 
   // The count that's printed is that of the pattern that was saved.
   claim before io.write_stdout(printed) {
-    any store.save(_, _, approved, _) returned _ { printed == gang.report(approved).bytes }
+    any store.save(_, _, approved) returned _ { printed == gang.report(approved).bytes }
   }
 
   var draft = Draft {}
@@ -349,10 +341,13 @@ type NoSheet = unsaved | lost | damaged | unriggable(errors: List<Text>)
 // file all at once, so reading it takes no lock.
 fn approve_saved(folder: Path) -> Approved {
   bay = store.read_bay(folder)
-  file = store.read_pattern(folder)
-  if store.is_lost(folder, file) { fail NoSheet.lost }
-  bytes = file.bytes else fail NoSheet.unsaved
-  pattern = read_saved(bytes.utf8_lossy()) else fail NoSheet.damaged
+  pattern = match store.inspect_pattern(folder).state {
+    :new => fail NoSheet.unsaved
+    :lost => fail NoSheet.lost
+    :damaged(_) => fail NoSheet.damaged
+    :whole(pattern) => pattern
+  }
+
   approve(bay, pattern) catch rejected {
     fail NoSheet.unriggable(describe_faults(bay, rejected.faults))
   }
@@ -425,14 +420,18 @@ fn put_back_previous(folder: Path) -> Approved {
   }
 
   bay = store.read_bay(folder)
-  backup = store.read_backup(folder)
-  bytes = backup.bytes else fail NoUndo.no_backup
-  previous = read_saved(bytes.utf8_lossy()) else fail NoUndo.damaged
+  backup = SavedFile(store.read_backup(folder).bytes, has_backup: false)
+  previous = match backup.state {
+    :new | :lost => fail NoUndo.no_backup
+    :damaged(_) => fail NoUndo.damaged
+    :whole(pattern) => pattern
+  }
+
   approved = approve(bay, previous) catch rejected {
     fail NoUndo.unriggable(describe_faults(bay, rejected.faults))
   }
 
-  seen = store.read_pattern(folder)
+  seen = SavedFile(store.read_pattern(folder).bytes, has_backup: true)
   undone = store.put_back(folder, seen, backup, approved) catch io.Error { reason: :changed, .. } {
     fail NoUndo.overtaken
   }

@@ -2,6 +2,7 @@
 import ./bay { Bay }
 import ./grid
 import ./pattern { Pattern }
+import ./saved_file { SavedFile, State }
 
 pub const stacks_csv: Str = "stack,height\n02,3\n01,1\n"
 
@@ -21,3 +22,7 @@ pub fn pattern_of(text: Str) -> Pattern {
   expect reading.mistakes == []
   reading.pattern
 }
+
+pub fn file_holding(text: Str) -> SavedFile { SavedFile(copy text.bytes, has_backup: false) }
+
+pub fn state_of(text: Str) -> State { file_holding(text).state }

@@ -1,8 +1,38 @@
-// What a pattern.txt or its backup holds, and how a whole one is told from a damaged one.
+// A pattern.txt or its backup: whether it's new, lost, damaged or whole, and how one is laid out.
 import ./bay { Bay }
 import ./grid
 import ./pattern { Cell, Pattern, Row, Stack, Tier, cell_has_its_rods, has_same_rods }
 import ./review { covers }
+
+pub type State =
+  | new            // There's no file, and no sign that one was ever saved.
+  | lost           // There's no file, but there's a backup of one.
+  | damaged(Text)  // It may have lost rods.
+  | whole(Pattern)
+
+// A file as it was read. Its state is worked out here, and nowhere else.
+pub type SavedFile { pub readonly bytes: List<u8>?, pub readonly state: State }
+  claim is_state_of(@state, @bytes)
+
+spec fn is_state_of(state: State, file: List<u8>?) -> Bool {
+  bytes = file else return state is :new | :lost
+  pattern = read_saved(bytes.utf8_lossy()) else return state is :damaged(_)
+  state is :whole(found) and found == pattern
+}
+
+pub fn SavedFile.new(bytes: List<u8>?, has_backup: Bool) -> SavedFile {
+  claim result.bytes == bytes
+  claim (result.state is :lost) == (bytes is none and has_backup)
+
+  SavedFile { bytes, state: state_of(bytes, has_backup) }
+}
+
+fn state_of(file: List<u8>?, has_backup: Bool) -> State {
+  bytes = file else return if has_backup { :lost } else { :new }
+  text = bytes.utf8_lossy()
+  pattern = read_saved(text) else return :damaged(text)
+  :whole(pattern)
+}
 
 // It has a row for tier 1, which is last, and each other row is one tier above the next.
 pub spec fn runs_down(pattern: Pattern) -> Bool {

@@ -9,7 +9,7 @@ import ./approval { Approved }
 import ./bay { Bay, bridge_file, stacks_file }
 import ./grid
 import ./pattern { Pattern, has_same_rods, is_same }
-import ./saved_file { fit_to_bay, read_saved, runs_down }
+import ./saved_file { SavedFile, fit_to_bay, read_saved, runs_down }
 
 spec fn is_print_of(file: [u8], pattern: Pattern) -> Bool {
   any laid_out: Pattern {
@@ -17,7 +17,7 @@ spec fn is_print_of(file: [u8], pattern: Pattern) -> Bool {
   }
 }
 
-spec fn already_has(file: Snapshot, pattern: Pattern) -> Bool {
+spec fn already_has(file: SavedFile, pattern: Pattern) -> Bool {
   file.bytes is some(bytes)
     and read_saved(bytes.utf8_lossy()) is some(saved)
     and has_same_rods(saved, pattern)
@@ -57,15 +57,17 @@ pub data Outcome { saved: Saved, backup_problem: io.Error? = none }
 
 // This needs the folder's lock. Without that and this early check, a planner whose save is refused
 // could still overwrite someone else's copy.
-fn kind_of_save(folder: Path, seen: Snapshot, approved: Approved) -> Saved {
+fn kind_of_save(folder: Path, seen: SavedFile, approved: Approved) -> Saved {
   if read_pattern(folder).bytes != seen.bytes { fail io.error(pattern_path(folder), :changed) }
-  old_text = seen.bytes else return :first
-  saved = read_saved(old_text.utf8_lossy()) else return :mended
-  if is_same(saved, approved.pattern) { :unchanged } else { :replaced }
+  match seen.state {
+    :new | :lost => :first
+    :damaged(_) => :mended
+    :whole(pattern) => if is_same(pattern, approved.pattern) { :unchanged } else { :replaced }
+  }
 }
 
 // Copies the file that's to be replaced, to `whole_copy` if it's whole, and returns where it went.
-fn set_aside(folder: Path, seen: Snapshot, saved: Saved, whole_copy: Path) -> Path? {
+fn set_aside(folder: Path, seen: SavedFile, saved: Saved, whole_copy: Path) -> Path? {
   old_text = try seen.bytes
   copy_path = if saved is :mended { damaged_path(folder) } else { whole_copy }
   check_not_linked_together(folder, copy_path, backup_path(folder))
@@ -76,7 +78,7 @@ fn set_aside(folder: Path, seen: Snapshot, saved: Saved, whole_copy: Path) -> Pa
 // The mode is only used if there's no pattern.txt yet.
 fn write_pattern(
   folder: Path,
-  seen: Snapshot,
+  seen: SavedFile,
   approved: Approved,
   aside: Path?,
   mode: Int? = none,
@@ -85,7 +87,11 @@ fn write_pattern(
 
   // With tier 1 last, however the rows were typed, a file that's cut short can be told.
   text = grid.print(fit_to_bay(approved.bay, approved.pattern))
-  seen.replace_if_unchanged(pattern_path(folder), text, mode) catch problem {
+  Snapshot { bytes: seen.bytes }.replace_if_unchanged(
+    pattern_path(folder),
+    text,
+    mode,
+  ) catch problem {
     if aside is some(copy_path) {
       as_cleanup(() => remove_spare_copy(folder, seen, copy_path)) catch _ {}
     }
@@ -95,17 +101,11 @@ fn write_pattern(
 }
 
 // Saves the pattern in place of the one that the planner was shown, which is `seen`. It fails with
-// `changed` if someone else has saved another since then, even one that's now lost, unless the
-// planner was told of a loss.
+// `changed` if someone else has saved another since then, even one that's now lost.
 //
 // The old pattern waits in another file until pattern.txt has been replaced, so a save that fails
 // doesn't spend the backup.
-pub fn save(
-  folder: Path,
-  seen: Snapshot,
-  approved: Approved,
-  knows_of_loss: Bool = false,
-) -> Outcome {
+pub fn save(folder: Path, seen: SavedFile, approved: Approved) -> Outcome {
   // What's replaced is the old file, and only once its bytes are safely copied.
   claim before Snapshot.replace_if_unchanged(replaced, path, _, _) {
     path == pattern_path(folder)
@@ -173,7 +173,12 @@ pub fn save(
   ]
 
   _lock = io.lock("{folder}/")
-  if is_lost(folder, seen) and not knows_of_loss { fail io.error(pattern_path(folder), :changed) }
+  match seen.state {
+    :new => if has_backup(folder) { fail io.error(pattern_path(folder), :changed) }
+    :lost => check_stays_in_bay(folder, backup_path(folder))
+    :damaged(_) | :whole(_) => {}
+  }
+
   saved = kind_of_save(folder, seen, approved)
   if saved is :unchanged { return Outcome { saved } }
 
@@ -210,7 +215,7 @@ fn move_undone_to_backup(folder: Path, old_text: [u8]) {
 //
 // As in a save, the old pattern waits in another file until pattern.txt has been replaced. But it's
 // never taken for the backup there, so an undo that was cut off can be run again.
-pub fn put_back(folder: Path, seen: Snapshot, backup: Snapshot, approved: Approved) -> Outcome {
+pub fn put_back(folder: Path, seen: SavedFile, backup: SavedFile, approved: Approved) -> Outcome {
   // What's replaced is the old file, and only once its bytes are safely copied.
   claim before Snapshot.replace_if_unchanged(replaced, path, _, _) {
     path == pattern_path(folder)

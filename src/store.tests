@@ -4,7 +4,7 @@ import unix
 import ./approval { approve }
 import ./pattern { Cell, Pattern, Row, Tier }
 import ./review { review }
-import ./samples { bridge_csv, pattern_of }
+import ./samples { bridge_csv, file_holding, pattern_of, state_of }
 import ./worksheet { worksheet }
 
 const older: Str = "tier   02\n   1  L30\n"
@@ -24,7 +24,7 @@ fn approved(text: Str) -> Approved {
   approve(Bay.parse("stack,height\n02,1", bridge_csv), pattern_of(text))
 }
 
-fn save_now(text: Str) -> Saved { save("bay", read_pattern("bay"), approved(text)).saved }
+fn save_now(text: Str) -> Saved { save("bay", inspect_pattern("bay"), approved(text)).saved }
 
 fn holds(pattern: Str, backup: Str) -> Bool {
   io.read_text("bay/pattern.txt") == pattern and io.read_text("bay/pattern.txt.bak") == backup
@@ -51,7 +51,7 @@ test "if the backup can't be made, the old pattern stays" {
 test "a power cut at any point of a save loses neither the old pattern nor its backup" {
   cut_after = each(0..=20)
   Disk.power_loss_after = cut_after
-  outcome = some(save("bay", read_pattern("bay"), approved(newer))) catch _ { none }
+  outcome = some(save("bay", inspect_pattern("bay"), approved(newer))) catch _ { none }
   is_saved = outcome == Outcome { saved: :replaced }
   Disk.restart(each(0..10))
 
@@ -63,7 +63,7 @@ test "a power cut at any point of a save loses neither the old pattern nor its b
 
 test "the first pattern needs no backup" {
   io.make_folders("new")
-  expect save("new", read_pattern("new"), approved(newer)).saved == :first
+  expect save("new", inspect_pattern("new"), approved(newer)).saved == :first
   expect io.list_names("new") == ["pattern.txt"]
 }
 
@@ -82,7 +82,7 @@ test "respelling a pair changes no rod, but adding or removing half of one does"
 }
 
 test "someone else's save is kept, and so is their backup" {
-  seen = Snapshot { bytes: each(none, some(copy older.bytes)) }
+  seen = each(SavedFile(none, has_backup: each(false, true)), file_holding(older))
   expect save_now(newer) == :replaced
   expect save("bay", seen, approved("tier 1")) fails io.Error { reason: :changed, .. }
   expect holds(newer, backup: current)
@@ -105,10 +105,10 @@ test "no part of a saved file passes for another pattern" (
     typed.add_row(Row { tier, cells: copy cells[2 * tier - 2..2 * tier] })
   }
 
-  _ = save("bay", read_pattern("bay"), approve(bay, typed))
+  _ = save("bay", inspect_pattern("bay"), approve(bay, typed))
   whole = io.read_text("bay/pattern.txt")
   for size in 0..=whole.size {
-    reopened = review(bay, worksheet(bay, whole[..size])) catch _ {
+    reopened = review(bay, worksheet(bay, state_of(whole[..size]))) catch _ {
       expect size < whole.size
       continue
     }
@@ -342,9 +342,9 @@ test "a copy that can't have the pattern's group isn't opened to another" {
 }
 
 fn undo_now() -> Outcome {
-  backup = read_backup("bay")
+  backup = SavedFile(read_backup("bay").bytes, has_backup: false)
   bytes = backup.bytes else panic("there's a backup")
-  put_back("bay", read_pattern("bay"), backup, approved(bytes.utf8_lossy()))
+  put_back("bay", inspect_pattern("bay"), backup, approved(bytes.utf8_lossy()))
 }
 
 test "an undo swaps the pattern with the backup, and leaves no other file" {
@@ -368,7 +368,7 @@ test "an undo copies a damaged pattern apart, and the backup stays" {
 }
 
 test "an undo is refused if either file has changed since it was read" {
-  (seen, backup) = (read_pattern("bay"), read_backup("bay"))
+  (seen, backup) = (inspect_pattern("bay"), file_holding(older))
   (pattern_now, backup_now) = each((newer, older), (current, newer))
   io.save("bay/pattern.txt", pattern_now)
   io.save("bay/pattern.txt.bak", backup_now)

@@ -3,7 +3,7 @@ import ./bay { Bay }
 import ./grid { hold_mark }
 import ./heights { heights_line }
 import ./pattern { Pattern }
-import ./saved_file { fit_to_bay, read_saved }
+import ./saved_file { State, fit_to_bay }
 
 const instructions: Str = """
   # A cell is a dot for no rod, or the way the rod pulls (L or R) and its angle, as in L45.
@@ -25,12 +25,17 @@ fn as_damaged(saved: Str) -> Text {
   "{instructions}\n\n{lines.join("")}{damage_notice}\n"
 }
 
-// `saved` is the text of the saved pattern, if there is one. A damaged one is shown as it is, since
-// laying it out would drop what can't be read.
-pub fn worksheet(bay: Bay, saved: Str?) -> Text {
-  var pattern = Pattern.empty()
-  if saved is some(text) { pattern = read_saved(text) else return as_damaged(text) }
+fn laid_out(bay: Bay, pattern: Pattern) -> Text {
   fitted = fit_to_bay(bay, pattern)
   heights = heights_line(bay, fitted.stacks, grid.column_widths(fitted))
   "{instructions}\n\n{grid.print(fitted)}{heights}\n"
+}
+
+// A damaged pattern is shown as it is, since laying it out would drop what can't be read.
+pub fn worksheet(bay: Bay, saved: State) -> Text {
+  match saved {
+    :new | :lost => laid_out(bay, Pattern.empty())
+    :damaged(text) => as_damaged(text)
+    :whole(pattern) => laid_out(bay, pattern)
+  }
 }

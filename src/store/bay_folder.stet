@@ -29,24 +29,27 @@ fn read_file(folder: Path, path: Path) -> Snapshot {
 
 pub fn read_pattern(folder: Path) -> Snapshot { read_file(folder, pattern_path(folder)) }
 
+fn has_backup(folder: Path) -> Bool {
+  check_stays_in_bay(folder, backup_path(folder))
+  io.stat(backup_path(folder)) is not none
+}
+
+// Reads pattern.txt and works out its state. It only looks for the backup if the file is missing.
+pub fn inspect_pattern(folder: Path) -> SavedFile {
+  bytes = read_pattern(folder).bytes
+  SavedFile(bytes, has_backup: bytes is none and has_backup(folder))
+}
+
 // A save that was cut off after it replaced pattern.txt has left the true backup set aside. One
 // that was cut off sooner has only left a spare copy of pattern.txt.
 fn read_waiting_backup(folder: Path) -> Snapshot? {
   claim if succeeds and result is some(file) { file.bytes is some(bytes) and is_whole(bytes) }
 
   file = read_file(folder, replaced_path(folder))
-  bytes = try file.bytes
-  if read_saved(bytes.utf8_lossy()) is none { return none }
+  if SavedFile(file.bytes, has_backup: false).state is not :whole(_) { return none }
   if read_pattern(folder).bytes == file.bytes { none } else { file }
 }
 
 pub fn read_backup(folder: Path) -> Snapshot {
   read_waiting_backup(folder) else read_file(folder, backup_path(folder))
-}
-
-// A bay that has no pattern.txt has lost it if there's a backup, and is otherwise new.
-pub fn is_lost(folder: Path, seen: Snapshot) -> Bool {
-  if seen.bytes is not none { return false }
-  check_stays_in_bay(folder, backup_path(folder))
-  io.stat(backup_path(folder)) is not none
 }

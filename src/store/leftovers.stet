@@ -31,7 +31,7 @@ fn finish_earlier_save(folder: Path) {
 
 // A disk may report a failure even after pattern.txt has been replaced, and then the copy is
 // needed.
-fn remove_spare_copy(folder: Path, seen: Snapshot, copy_path: Path) {
+fn remove_spare_copy(folder: Path, seen: SavedFile, copy_path: Path) {
   claim before io.remove(path, _) {
     last read_pattern(folder) returned now
       and now.bytes == seen.bytes
