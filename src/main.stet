@@ -11,17 +11,15 @@ import system
 import user
 import ./approval { Approved, approve }
 import ./bay { BadTable }
-import ./draft {
-  differences, stale_stamp, stamp_of, was_begun_from, with_damage_warning, with_loss_warning,
-  with_warning,
-}
+import ./draft { stale_stamp, stamp_of, was_begun_from }
 import ./gang
 import ./heights { with_heights }
+import ./hold { differences }
 import ./pattern { Pattern }
 import ./review { describe_faults, is_sound, review }
 import ./saved_file { SavedFile, read_saved }
 import ./store
-import ./worksheet { worksheet }
+import ./worksheet { Start, worksheet }
 
 // A pattern is saved only if it was approved against the latest reading of that bay's tables.
 claim before store.save(folder, _, approved) {
@@ -204,6 +202,12 @@ fn tell_undone(undone: [Text]) {
   tell("the old pattern may have been newer than your draft:\n  {undone.join("\n  ")}")
 }
 
+fn read_start(resume: Path?, seen: SavedFile) -> Start {
+  file = resume else return :saved_pattern
+  text = io.read(file).utf8_lossy()
+  if was_begun_from(file.display(), seen.bytes else []) { :draft(text) } else { :stale_draft(text) }
+}
+
 fn edit_and_save(options: Options, edit draft: Draft) -> Approved {
   // What's approved goes on to be saved, and a save that fails is never passed over.
   claim after edit_until_approved(_, _, _) returned approved {
@@ -215,31 +219,17 @@ fn edit_and_save(options: Options, edit draft: Draft) -> Approved {
   folder = options.bay.path()
   bay = store.read_bay(folder)
   seen = store.inspect_pattern(folder)
-  old_bytes = seen.bytes else []
+  start = read_start(options.resume?.path(), seen)
+  draft.stamp = if start is :stale_draft(_) { stale_stamp } else { stamp_of(seen.bytes else []) }
 
-  is_stale = options.resume is some(file) and not was_begun_from(file.path().display(), old_bytes)
-  draft.stamp = if is_stale { stale_stamp } else { stamp_of(old_bytes) }
-  var opening = if options.resume is some(file) {
-    resumed = io.read(file.path()).utf8_lossy()
-    if is_stale {
-      with_warning(resumed, seen.state)
-    } else if seen.state is :damaged(_) {
-      with_damage_warning(resumed)
-    } else {
-      resumed
-    }
-  } else {
-    worksheet(bay, seen.state)
-  }
-
-  if seen.state is :lost { opening = with_loss_warning(opening) }
-  approved = edit_until_approved(folder, with_heights(opening, bay), edit draft.edits)
+  opening = with_heights(worksheet(bay, seen.state, start), bay)
+  approved = edit_until_approved(folder, opening, edit draft.edits)
   saved = store.save(folder, seen, approved) catch io.Error { reason: :changed, .. } {
     fail Stop.overtaken
   }
 
   tell(describe_save(folder, saved))
-  if is_stale { tell_undone(differences(seen.state, approved.pattern)) }
+  if start is :stale_draft(_) { tell_undone(differences(seen.state, approved.pattern)) }
   approved
 }
 

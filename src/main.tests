@@ -4,6 +4,7 @@ import sim
 import tasks
 import unix
 import server/scenarios { CommandResult, read_file, run_command, start_command, write_file }
+import ./hold { hold_stale_draft }
 import ./samples { bridge_csv, stacks_csv, state_of }
 
 // What the planner does, one time that the editor opens.
@@ -486,7 +487,7 @@ test "however often a stale draft is put aside, its save says what it has undone
     var draft = copy first
     for round in 0..each(0..=2) {
       // The planner leaves the warning, or confirms it, or deletes it all. Then the editor fails.
-      warned = with_warning(first_draft, state_of(second_grid))
+      warned = hold_stale_draft(first_draft, state_of(second_grid))
       text = each(warned[..], warned.cut_text("?? ").0, first_draft)
       Planner.plan([Turn { typed: "{text}# round {round}\n", exit_code: 1 }])
       draft = draft_named_in(run_command("bay --resume {draft}").stderr)

@@ -1,7 +1,8 @@
 // The text that the editor first opens.
 import ./bay { Bay }
-import ./grid { hold_mark }
+import ./grid
 import ./heights { heights_line }
+import ./hold { hold_damaged_file, hold_draft_for_damage, hold_for_loss, hold_stale_draft }
 import ./pattern { Pattern }
 import ./saved_file { State, fit_to_bay }
 
@@ -13,29 +14,26 @@ const instructions: Str = """
   # Save and close to have the rods checked. To cancel, delete everything first.
   """
 
-// The last line holds the grid back, since what's left of a pattern can look sound.
-const damage_notice: Text = """
-  # pattern.txt is damaged or cut short, so it's shown as it is, and rods may be missing.
-  # To start from another, cancel, and then copy pattern.txt.bak over it or delete it.
-  {hold_mark} Or else mend this grid, and then delete this line.
-  """
+// What the planner asked to edit. A stale draft may have been begun from an older pattern.
+pub type Start = saved_pattern | draft(Text) | stale_draft(Text)
 
-fn as_damaged(saved: Str) -> Text {
-  lines = saved.lines().map(line => "{line}\n")
-  "{instructions}\n\n{lines.join("")}{damage_notice}\n"
+// Whether a grid is held back, and by which warning, is decided here alone.
+pub fn worksheet(bay: Bay, saved: State, start: Start = :saved_pattern) -> Text {
+  match (saved, start) {
+    (:lost, _) => hold_for_loss(worksheet(bay, :new, start))
+    (_, :stale_draft(text)) => hold_stale_draft(text, saved)
+    (:damaged(_), :draft(text)) => hold_draft_for_damage(text)
+    (:damaged(text), :saved_pattern) => with_instructions(hold_damaged_file(text))
+    (:new | :whole(_), :draft(text)) => text
+    (:new, :saved_pattern) => with_instructions(laid_out(bay, Pattern.empty()))
+    (:whole(pattern), :saved_pattern) => with_instructions(laid_out(bay, pattern))
+  }
 }
+
+fn with_instructions(text: Str) -> Text { "{instructions}\n\n{text}" }
 
 fn laid_out(bay: Bay, pattern: Pattern) -> Text {
   fitted = fit_to_bay(bay, pattern)
   heights = heights_line(bay, fitted.stacks, grid.column_widths(fitted))
-  "{instructions}\n\n{grid.print(fitted)}{heights}\n"
-}
-
-// A damaged pattern is shown as it is, since laying it out would drop what can't be read.
-pub fn worksheet(bay: Bay, saved: State) -> Text {
-  match saved {
-    :new | :lost => laid_out(bay, Pattern.empty())
-    :damaged(text) => as_damaged(text)
-    :whole(pattern) => laid_out(bay, pattern)
-  }
+  "{grid.print(fitted)}{heights}\n"
 }

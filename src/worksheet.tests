@@ -46,7 +46,14 @@ test "a damaged pattern is shown as it is" {
     "tier 2\n1 L30\n2 .\n",
     "tier 2\n2 .\n3 .\n1 L30\n",
   )
-  shown = "{damaged}{damage_notice}\n"
+
+  shown = """
+    {damaged}# pattern.txt is damaged or cut short, so it's shown as it is, and rods may be missing.
+    # To start from another, cancel, and then copy pattern.txt.bak over it or delete it.
+    ?? Or else mend this grid, and then delete this line.
+
+    """
+
   expect below_instructions(sample_bay(), state_of(damaged)) == shown
   expect below_instructions(sample_bay(), state_of("\u{feff}{damaged}")) == shown
 }
