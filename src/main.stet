@@ -17,30 +17,38 @@ import ./heights { with_heights }
 import ./hold { differences }
 import ./pattern { Pattern }
 import ./review { describe_faults, is_sound, review }
-import ./saved_file { SavedFile, read_saved }
+import ./saved_file { SavedFile, is_whole_file_of }
 import ./store
 import ./worksheet { Start, worksheet }
 
-// A pattern is saved only if it was approved against the latest reading of that bay's tables.
-claim before store.save(folder, _, approved) {
+// A pattern is written only if it was approved against the latest reading of that bay's tables.
+claim before store.replace_pattern(folder, _, _, approved) {
   last store.read_bay(folder) returned bay and approved.bay == bay
 }
 
-// That reading was made after the editor last closed.
-claim before store.save(_, _, _) {
-  after user.any_editor(_, _, _) returned _ { store.read_bay returned _ }
+// It replaces only the pattern that was last read.
+claim before store.replace_pattern(folder, _, seen, _) {
+  last store.read_pattern(folder) returned file and seen.bytes == file.bytes
 }
 
-// It's the pattern in the text that the planner last closed, and that text has nothing else.
-claim before store.save(_, _, approved) {
-  last user.any_editor returned :saved(closed) and is_sound(approved.bay, closed, approved.pattern)
+// For a save, the tables were read after the editor last closed.
+claim before store.replace_pattern(_, job, _, _) {
+  if job is :save {
+    after user.any_editor(_, _, _) returned _ { store.read_bay returned _ }
+  }
 }
 
-// It replaces only the pattern that was there before the editor first opened.
-claim before store.save(folder, seen, _) {
-  store.read_pattern.calls.size == 1
-    and last store.read_pattern(folder) returned shown
-    and seen.bytes == shown.bytes
+// What it saves is the pattern in the text that the planner last closed, which has nothing else.
+claim before store.replace_pattern(_, job, _, approved) {
+  if job is :save {
+    last user.any_editor returned :saved(closed)
+      and is_sound(approved.bay, closed, approved.pattern)
+  }
+}
+
+// And what it replaces was read just once, before the editor first opened.
+claim before store.replace_pattern(_, job, _, _) {
+  if job is :save { store.read_pattern.calls.size == 1 }
 }
 
 claim before user.any_editor(_, _, _) { store.read_pattern returned _ }
@@ -54,16 +62,14 @@ claim before user.any_editor(shown, _, _) {
 // A sound grid is never reopened.
 claim before user.any_editor(_, _, _) { not was_sound() }
 
-// What an undo puts back is the whole pattern in that bay's backup, approved against its tables.
-claim before store.put_back(folder, seen, backup, approved) {
-  last store.read_bay(folder) returned bay
-    and last store.read_pattern(folder) returned pattern_file
-    and last store.read_backup(folder) returned backup_file
-    and seen.bytes == pattern_file.bytes
-    and backup.bytes == backup_file.bytes
-    and backup.bytes is some(bytes)
-    and read_saved(bytes.utf8_lossy()) == some(approved.pattern)
-    and approved.bay == bay
+// What an undo puts back is the whole pattern in that bay's backup.
+claim before store.replace_pattern(folder, job, _, approved) {
+  if job is :undo(backup) {
+    last store.read_backup(folder) returned file
+      and backup == file.bytes
+      and backup is some(bytes)
+      and is_whole_file_of(bytes.utf8_lossy(), approved.pattern)
+  }
 }
 
 // Each of these claims what it prints.
@@ -71,8 +77,7 @@ claim never uses io.write_stdout except [run, print_sheet, undo]
 
 claim never uses files except [
   files.read,
-  store.save,
-  store.put_back,
+  store.replace_pattern,
   save_draft,
   stamp_draft,
   user.any_editor,
@@ -211,10 +216,10 @@ fn read_start(resume: Path?, seen: SavedFile) -> Start {
 fn edit_and_save(options: Options, edit draft: Draft) -> Approved {
   // What's approved goes on to be saved, and a save that fails is never passed over.
   claim after edit_until_approved(_, _, _) returned approved {
-    store.save(approved: approved) called
+    store.replace_pattern(approved: approved) called
   }
 
-  claim if succeeds { store.save returned _ }
+  claim if succeeds { store.replace_pattern returned _ }
 
   folder = options.bay.path()
   bay = store.read_bay(folder)
@@ -305,7 +310,9 @@ fn run(options: Options) -> u8 {
 
   // The count that's printed is that of the pattern that was saved.
   claim before io.write_stdout(printed) {
-    any store.save(_, _, approved) returned _ { printed == gang.report(approved).bytes }
+    any store.replace_pattern(_, _, _, approved) returned _ {
+      printed == gang.report(approved).bytes
+    }
   }
 
   var draft = Draft {}
@@ -360,9 +367,11 @@ fn print_sheet(folder: Path, bay_name: Str) -> u8 {
     last store.read_bay(folder) returned bay
       and last store.read_pattern(folder) returned file
       and file.bytes is some(bytes)
-      and read_saved(bytes.utf8_lossy()) is some(saved)
-      and approve(bay, saved) returns approved
-      and printed == system.raw_name_bytes(gang.sheet(bay_name, approved))
+      and any approve(tables, saved) returned approved {
+        tables == bay
+          and is_whole_file_of(bytes.utf8_lossy(), saved)
+          and printed == system.raw_name_bytes(gang.sheet(bay_name, approved))
+      }
   }
 
   claim never uses files except [files.read]
@@ -445,11 +454,16 @@ fn report_no_undo(reason: NoUndo) -> u8 {
 fn undo(folder: Path) -> u8 {
   // The count that's printed is that of the pattern that was put back.
   claim before io.write_stdout(printed) {
-    any store.put_back(_, _, _, approved) returned _ { printed == gang.report(approved).bytes }
+    any store.replace_pattern(_, _, _, approved) returned _ {
+      printed == gang.report(approved).bytes
+    }
   }
 
-  claim if result == 0 { store.put_back returned _ and io.write_stdout returned _ }
-  claim never uses files except [files.read, store.put_back]
+  claim if result == 0 {
+    store.replace_pattern returned _ and io.write_stdout returned _
+  }
+
+  claim never uses files except [files.read, store.replace_pattern]
   claim never uses programs
 
   approved = put_back_previous(folder) catch e {

@@ -12,13 +12,13 @@ pub type State =
 
 // A file as it was read. Its state is worked out here, and nowhere else.
 pub type SavedFile { pub readonly bytes: List<u8>?, pub readonly state: State }
-  claim is_state_of(@state, @bytes)
-
-spec fn is_state_of(state: State, file: List<u8>?) -> Bool {
-  bytes = file else return state is :new | :lost
-  pattern = read_saved(bytes.utf8_lossy()) else return state is :damaged(_)
-  state is :whole(found) and found == pattern
-}
+  claim (@bytes is none) == (@state is :new | :lost)
+  // Any real text is this short, but the prover has to be told.
+  claim if @bytes is some(bytes) { bytes.utf8_lossy().size <= Size.max_items() }
+  claim every pattern: Pattern {
+    (@state is :whole(found) and found == pattern)
+      == (@bytes is some(bytes) and is_whole_file_of(bytes.utf8_lossy(), pattern))
+  }
 
 pub fn SavedFile.new(bytes: List<u8>?, has_backup: Bool) -> SavedFile {
   claim result.bytes == bytes
@@ -32,6 +32,26 @@ fn state_of(file: List<u8>?, has_backup: Bool) -> State {
   text = bytes.utf8_lossy()
   pattern = read_saved(text) else return :damaged(text)
   :whole(pattern)
+}
+
+// Returns none if the text is damaged. A saved grid runs down to tier 1 and ends with a line break,
+// so any other may have lost rods.
+fn read_saved(text: Str) -> Pattern? {
+  claim if result is some(pattern) { is_whole_file_of(text, pattern) }
+  claim every saved: Pattern {
+    if is_whole_file_of(text, saved) { result == some(saved) }
+  }
+
+  reading = grid.parse(text) catch _ { return none }
+  tiers = reading.pattern.rows.map(row => row.tier)
+  is_whole = not tiers.is_empty()
+    and tiers == List.filled_by(tiers.size, at => tiers.size - at)
+    and text.ends_with("\n")
+  if is_whole and reading.mistakes.is_empty() { reading.pattern } else { none }
+}
+
+pub spec fn is_whole_file_of(text: Str, pattern: Pattern) -> Bool {
+  grid.is_grid_of(text, pattern) and runs_down(pattern) and text.ends_with("\n")
 }
 
 // It has a row for tier 1, which is last, and each other row is one tier above the next.
@@ -80,25 +100,4 @@ pub fn fit_to_bay(bay: Bay, saved: Pattern) -> Pattern {
   }
 
   fitted
-}
-
-// Returns none if the text is damaged. A saved grid runs down to tier 1 and ends with a line break,
-// so any other may have lost rods.
-pub fn read_saved(text: Str) -> Pattern? {
-  claim if result is some(pattern) {
-    grid.is_grid_of(text, pattern) and runs_down(pattern) and text.ends_with("\n")
-  }
-
-  claim every saved: Pattern {
-    if grid.is_grid_of(text, saved) and runs_down(saved) and text.ends_with("\n") {
-      result == some(saved)
-    }
-  }
-
-  reading = grid.parse(text) catch _ { return none }
-  tiers = reading.pattern.rows.map(row => row.tier)
-  is_whole = not tiers.is_empty()
-    and tiers == List.filled_by(tiers.size, at => tiers.size - at)
-    and text.ends_with("\n")
-  if is_whole and reading.mistakes.is_empty() { reading.pattern } else { none }
 }

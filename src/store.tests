@@ -472,9 +472,9 @@ test "a save that finds no room for the new pattern leaves the backup for an und
   expect undo_now().saved == :replaced and holds(older, backup: current)
 }
 
-type Job = saving | undoing
+type Action = saving | undoing
 
-fn Job.run(self) {
+fn Action.run(self) {
   if self is :saving { _ = save_now(newer) } else { _ = undo_now() }
 }
 
@@ -487,7 +487,7 @@ test "a planner who isn't in the pattern's group is refused, and leaves nothing 
 
   (Fs.user, Fs.group) = (5, 5)
 
-  expect each(Job.all).run() fails io.Error { reason: :denied, .. }
+  expect each(Action.all).run() fails io.Error { reason: :denied, .. }
   expect holds(copied.text, backup: older) and access_to("bay/pattern.txt.bak") == (0o664, 5, 7)
   expect io.list_names("bay") == ["pattern.txt", "pattern.txt.bak"]
 }
@@ -503,7 +503,7 @@ fn shut_out_of_private_files() {
 }
 
 // Runs the job in a bay that colleagues share, with the mishap at each of its steps in turn.
-fn run_with_mishap(job: Job, pattern: Str) {
+fn run_with_mishap(job: Action, pattern: Str) {
   io.save("bay/pattern.txt", pattern)
   file_details.chmod("bay/pattern.txt", 0o664)
   file_details.chmod("bay/pattern.txt.bak", 0o666)
@@ -520,14 +520,14 @@ fn run_with_mishap(job: Job, pattern: Str) {
 
 // The harm to avoid: nothing was saved, and yet the way back is gone, or a colleague is shut out.
 test "whatever stops a save or an undo short, the backup is as it was, and a colleague can go on" {
-  (job, copied) = (each(Job.all), each(Copied.all))
+  (job, copied) = (each(Action.all), each(Copied.all))
   run_with_mishap(job, copied.text)
   if io.read_text("bay/pattern.txt") != copied.text { return }
   expect io.read_text("bay/pattern.txt.bak") == older
   expect details_of("bay/pattern.txt.bak").mode == 0o666
 
   shut_out_of_private_files()
-  next = each(Job.all)
+  next = each(Action.all)
   next.run()
   expect holds(
     if next is :saving { newer } else { older },
@@ -573,15 +573,15 @@ test "a save doesn't put its copies in another of the bay's files" {
 }
 
 // Which jobs need each file, if pattern.txt is whole and if it's damaged.
-table Linked | file: Str              | if_whole: List<Job> | if_damaged: List<Job> {
-  stacks     | "stacks.csv"           | [:saving, :undoing] | [:saving, :undoing]
-  bridge     | "bridge.csv"           | [:saving, :undoing] | [:saving, :undoing]
-  pattern    | "pattern.txt"          | [:saving, :undoing] | [:saving, :undoing]
-  backup     | "pattern.txt.bak"      | [:saving, :undoing] | [:saving, :undoing]
-  damaged    | "pattern.txt.damaged"  | [:undoing]          | [:saving, :undoing]
-  unfinished | "pattern.txt.part"     | [:saving, :undoing] | [:saving, :undoing]
-  replaced   | "pattern.txt.replaced" | [:saving, :undoing] | [:saving, :undoing]
-  undone     | "pattern.txt.undone"   | [:undoing]          | [:undoing]
+table Linked | file: Str              | if_whole: List<Action> | if_damaged: List<Action> {
+  stacks     | "stacks.csv"           | [:saving, :undoing]    | [:saving, :undoing]
+  bridge     | "bridge.csv"           | [:saving, :undoing]    | [:saving, :undoing]
+  pattern    | "pattern.txt"          | [:saving, :undoing]    | [:saving, :undoing]
+  backup     | "pattern.txt.bak"      | [:saving, :undoing]    | [:saving, :undoing]
+  damaged    | "pattern.txt.damaged"  | [:undoing]             | [:saving, :undoing]
+  unfinished | "pattern.txt.part"     | [:saving, :undoing]    | [:saving, :undoing]
+  replaced   | "pattern.txt.replaced" | [:saving, :undoing]    | [:saving, :undoing]
+  undone     | "pattern.txt.undone"   | [:undoing]             | [:undoing]
 }
 
 table WayOut  | target: Path {
@@ -597,7 +597,7 @@ table WayOut  | target: Path {
 //
 // The harm to avoid: work in one bay changes another, or goes by another's files.
 test "whichever file is linked out of the bay, a job that needs it is refused and changes nothing" {
-  (linked, copied, job) = (each(Linked.all), each(Copied.all), each(Job.all))
+  (linked, copied, job) = (each(Linked.all), each(Copied.all), each(Action.all))
   io.save("bay/stacks.csv", "stack,height\n02,1")
   io.save("bay/bridge.csv", bridge_csv)
   io.save("bay/pattern.txt", copied.text)

@@ -43,7 +43,9 @@ pub fn inspect_pattern(folder: Path) -> SavedFile {
 // A save that was cut off after it replaced pattern.txt has left the true backup set aside. One
 // that was cut off sooner has only left a spare copy of pattern.txt.
 fn read_waiting_backup(folder: Path) -> Snapshot? {
-  claim if succeeds and result is some(file) { file.bytes is some(bytes) and is_whole(bytes) }
+  claim if succeeds and result is some(file) {
+    file.bytes is some(bytes) and any saved: Pattern { is_whole_file_of(bytes.utf8_lossy(), saved) }
+  }
 
   file = read_file(folder, replaced_path(folder))
   if SavedFile(file.bytes, has_backup: false).state is not :whole(_) { return none }

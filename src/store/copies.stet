@@ -43,6 +43,8 @@ fn save_copy(folder: Path, copy_path: Path, old_text: [u8]) {
 // Returns false if this user can't give it the original's group. A signal mustn't leave colleagues
 // shut out. If the disk refuses, the file just stays private.
 fn share_like(original: io.File, private: Path) -> Bool {
+  claim never uses files except [io.open_to_write, file_details.copy_permissions]
+
   as_cleanup(() => {
     file_details.copy_permissions(original, io.open_to_write(private, create: false))
   }) catch _ {
