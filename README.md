@@ -164,7 +164,9 @@ Saving:
   only to pattern.txt.damaged.
 - A save that fails hasn't replaced the backup, unless with the whole pattern that an earlier save
   left waiting. Its own copy only goes there once pattern.txt has been written, and never if it's
-  damaged. That a successful save does make it the backup is only tested.
+  damaged.
+- A save that succeeds in replacing a whole pattern has then moved that copy to pattern.txt.bak, or
+  else has tried to and reports that it couldn't.
 - What's copied is the pattern.txt that was read before the editor first opened. Stet's library is
   trusted to refuse the save if that file has changed since.
 - The comparison that's used for a resumed draft finds exactly the cells in which two patterns

@@ -35,6 +35,14 @@ pub data Unconfirmed { problem: io.Error }
 pub fn save(folder: Path, seen: SavedFile, approved: Approved) -> Outcome {
   claim if fails { Snapshot.replace_if_unchanged never returned _ }
 
+  // Once it has replaced a whole pattern, it moves that to the backup, or says that it couldn't.
+  claim if succeeds and seen.state is :whole(_) {
+    after Snapshot.replace_if_unchanged(_, _, _, _) returned _ {
+      move_to(backup_path(folder), replaced_path(folder)) called
+        and (result.backup_problem is none) == has_moved_to_backup(folder)
+    }
+  }
+
   replace_pattern(folder, :save, seen, approved) catch Unconfirmed { problem } { fail problem }
 }
 
@@ -272,4 +280,10 @@ spec fn is_finishing_earlier_save() -> Bool {
   last read_waiting_backup returned some(_)
     and save_copy never called
     and Snapshot.replace_if_unchanged never called
+}
+
+// A move that only failed to sync has still taken the file away from its old name.
+spec fn has_moved_to_backup(folder: Path) -> Bool {
+  move_to(backup_path(folder), replaced_path(folder)) returned _
+    or last io.exists(replaced_path(folder)) returned false
 }
