@@ -15,9 +15,12 @@ import ./draft { stale_stamp, stamp_of, was_begun_from }
 import ./gang
 import ./heights { with_heights }
 import ./hold { differences }
+import ./messages {
+  describe_save, describe_undo, print_count, report, report_bad_table, tell, with_list,
+}
 import ./pattern { Pattern }
-import ./review { describe_faults, is_sound, review }
-import ./saved_file { SavedFile, is_whole_file_of }
+import ./review { is_sound, review }
+import ./saved_file { SavedFile, Unfit, approve_saved, is_whole_file_of }
 import ./store
 import ./worksheet { Start, worksheet }
 
@@ -181,30 +184,10 @@ fn edit_until_approved(folder: Path, take opening: Text, edit edits: Edits) -> A
   }
 }
 
-fn describe_aside(file: Path, problem: io.Error) -> Text {
-  "is in {file.display()}, since the backup couldn't be written ({problem.unquoted()})"
-}
-
-fn describe_save(folder: Path, outcome: store.Outcome) -> Text {
-  pattern = store.pattern_path(folder).display()
-  if outcome.backup_problem is some(problem) {
-    place = describe_aside(store.replaced_path(folder), problem)
-    return "saved {pattern}, and the old pattern {place}"
-  }
-
-  match outcome.saved {
-    :first => "saved {pattern}"
-    :replaced => "saved {pattern}, and the old pattern is in {store.backup_path(folder).display()}"
-    :mended => "saved {pattern}, and the damaged file is in {store.damaged_path(folder).display()}"
-    :unchanged => "{pattern} is unchanged"
-  }
-}
-
-fn tell(message: Str) { io.print_error("lash: {message}") }
-
-fn tell_undone(undone: [Text]) {
-  if undone.is_empty() { return }
-  tell("the old pattern may have been newer than your draft:\n  {undone.join("\n  ")}")
+// Lists what a stale draft has changed, in case its planner didn't mean to.
+fn tell_stale_differences(found: [Text]) {
+  if found.is_empty() { return }
+  tell(with_list("the old pattern may have been newer than your draft", found))
 }
 
 fn read_start(resume: Path?, seen: SavedFile) -> Start {
@@ -234,7 +217,10 @@ fn edit_and_save(options: Options, edit draft: Draft) -> Approved {
   }
 
   tell(describe_save(folder, saved))
-  if start is :stale_draft(_) { tell_undone(differences(seen.state, approved.pattern)) }
+  if start is :stale_draft(_) {
+    tell_stale_differences(differences(seen.state, approved.pattern))
+  }
+
   approved
 }
 
@@ -277,32 +263,16 @@ fn keep(draft: Draft) {
   offer_draft("your edits are kept, as you last closed them", file, draft.stamp)
 }
 
-// Says what happened, and returns the exit code.
-fn report(exit_code: u8, message: Str) -> u8 {
-  tell(message)
-  exit_code
-}
-
-fn report_bad_table(bad: BadTable) -> u8 { report(2, "{bad.file}: {bad.problem}") }
-
 fn report_stop(stop: Stop) -> u8 {
   match stop {
     :canceled => report(1, "the grid was emptied, so nothing was saved")
     :unmended(errors) =>
-      report(1, "the errors weren't mended, so nothing was saved:\n  {errors.join("\n  ")}")
+      report(1, with_list("the errors weren't mended, so nothing was saved", errors))
     :editor_failed =>
       report(1, "the editor didn't start or quit with an error, so nothing was saved")
     :overtaken => report(1, "someone else changed the pattern meanwhile, so yours wasn't saved")
     :no_editor => report(2, "set VISUAL or EDITOR to your editor's command")
   }
-}
-
-fn print_count(approved: Approved) -> u8 {
-  io.write_stdout(gang.report(approved)) catch e {
-    return report(3, "the pattern is saved, but its count couldn't be printed: {e.unquoted()}")
-  }
-
-  0
 }
 
 fn run(options: Options) -> u8 {
@@ -331,33 +301,14 @@ fn run(options: Options) -> u8 {
   print_count(approved)
 }
 
-// The ways for the saved pattern to be unfit for the gang.
-type NoSheet = unsaved | lost | damaged | unriggable(errors: List<Text>)
-
-// Unlike a planner's grid, it needs no cells for what has been loaded since. A save replaces the
-// file all at once, so reading it takes no lock.
-fn approve_saved(folder: Path) -> Approved {
-  bay = store.read_bay(folder)
-  pattern = match store.inspect_pattern(folder).state {
-    :new => fail NoSheet.unsaved
-    :lost => fail NoSheet.lost
-    :damaged(_) => fail NoSheet.damaged
-    :whole(pattern) => pattern
-  }
-
-  approve(bay, pattern) catch rejected {
-    fail NoSheet.unriggable(describe_faults(bay, rejected.faults))
-  }
-}
-
-fn report_no_sheet(reason: NoSheet) -> u8 {
+fn report_no_sheet(reason: Unfit) -> u8 {
   match reason {
-    :unsaved => report(2, "no pattern has been saved, so there's no sheet")
+    :new => report(2, "no pattern has been saved, so there's no sheet")
     :lost =>
       report(2, "pattern.txt is missing, so there's no sheet. To put its backup back, use --undo")
     :damaged => report(2, "pattern.txt is damaged or cut short. To mend it, leave out --sheet")
     :unriggable(errors) =>
-      report(1, "these rods can't be rigged, so there's no sheet:\n  {errors.join("\n  ")}")
+      report(1, with_list("these rods can't be rigged, so there's no sheet", errors))
   }
 }
 
@@ -377,9 +328,10 @@ fn print_sheet(folder: Path, bay_name: Str) -> u8 {
   claim never uses files except [files.read]
   claim never uses programs
 
-  approved = approve_saved(folder) catch e {
+  // A save replaces the file all at once, so reading it takes no lock.
+  approved = approve_saved(store.read_bay(folder), store.inspect_pattern(folder).state) catch e {
     return match e {
-      NoSheet(reason) => report_no_sheet(reason)
+      Unfit(reason) => report_no_sheet(reason)
       BadTable(bad) => report_bad_table(bad)
       io.Error(problem) => report(2, problem.unquoted())
     }
@@ -393,23 +345,8 @@ fn print_sheet(folder: Path, bay_name: Str) -> u8 {
   0
 }
 
-// The ways for an undo to be refused.
-type NoUndo = no_backup | damaged | unriggable(errors: List<Text>) | overtaken
-
-fn describe_undo(folder: Path, undone: store.Outcome) -> Text {
-  done = "put back the previous pattern"
-  if undone.backup_problem is some(problem) {
-    place = describe_aside(store.undone_path(folder), problem)
-    return "{done}, and the one that it replaced {place}"
-  }
-
-  match undone.saved {
-    :first => done
-    :replaced => "{done}, and the one that it replaced is in {store.backup_path(folder).display()}"
-    :mended => "{done}, and the damaged file is in {store.damaged_path(folder).display()}"
-    :unchanged => describe_save(folder, undone)
-  }
-}
+// Someone else changed the pattern or the backup after this undo had read them.
+data Overtaken {}
 
 // The stow may have changed since the backup was the saved pattern, so it's approved afresh.
 fn put_back_previous(folder: Path) -> Approved {
@@ -420,34 +357,25 @@ fn put_back_previous(folder: Path) -> Approved {
 
   bay = store.read_bay(folder)
   backup = SavedFile(store.read_backup(folder).bytes, has_backup: false)
-  previous = match backup.state {
-    :new | :lost => fail NoUndo.no_backup
-    :damaged(_) => fail NoUndo.damaged
-    :whole(pattern) => pattern
-  }
-
-  approved = approve(bay, previous) catch rejected {
-    fail NoUndo.unriggable(describe_faults(bay, rejected.faults))
-  }
+  approved = approve_saved(bay, backup.state)
 
   seen = SavedFile(store.read_pattern(folder).bytes, has_backup: true)
   undone = store.put_back(folder, seen, backup, approved) catch io.Error { reason: :changed, .. } {
-    fail NoUndo.overtaken
+    fail Overtaken {}
   }
 
   tell(describe_undo(folder, undone))
   approved
 }
 
-fn report_no_undo(reason: NoUndo) -> u8 {
+fn report_no_undo(reason: Unfit) -> u8 {
   match reason {
-    :no_backup => report(2, "there's no backup, so nothing was undone")
+    :new | :lost => report(2, "there's no backup, so nothing was undone")
     :damaged => report(2, "pattern.txt.bak is damaged or cut short, so nothing was undone")
     :unriggable(errors) => report(
       1,
-      "these rods in the backup can't be rigged, so nothing was undone:\n  {errors.join("\n  ")}",
+      with_list("these rods in the backup can't be rigged, so nothing was undone", errors),
     )
-    :overtaken => report(1, "someone else changed the pattern meanwhile, so nothing was undone")
   }
 }
 
@@ -468,7 +396,8 @@ fn undo(folder: Path) -> u8 {
 
   approved = put_back_previous(folder) catch e {
     return match e {
-      NoUndo(reason) => report_no_undo(reason)
+      Unfit(reason) => report_no_undo(reason)
+      Overtaken(_) => report(1, "someone else changed the pattern meanwhile, so nothing was undone")
       BadTable(bad) => report_bad_table(bad)
       io.Error(problem) => report(2, problem.unquoted())
       store.Unconfirmed { problem } =>

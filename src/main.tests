@@ -1390,13 +1390,6 @@ test "whatever is opened, a lost or damaged pattern stays until a ?? line is del
   })
 }
 
-test "if only the move to the backup fails, a save says where the old pattern is" {
-  problem = io.error("bay/pattern.txt.bak", :denied)
-  expect describe_save("bay", store.Outcome { saved: :replaced, backup_problem: problem })
-    == "saved bay/pattern.txt, and the old pattern is in bay/pattern.txt.replaced, "
-      + "since the backup couldn't be written (bay/pattern.txt.bak: access is denied)"
-}
-
 test "an undo after a save that was cut off brings back the pattern that it replaced"
     with scenarios {
   with_saved(bay_22_grid, () => {

@@ -1,8 +1,9 @@
 // A pattern.txt or its backup: whether it's new, lost, damaged or whole, and how one is laid out.
+import ./approval { Approved, approve }
 import ./bay { Bay }
 import ./grid
 import ./pattern { Cell, Pattern, Row, Stack, Tier, cell_has_its_rods, has_same_rods }
-import ./review { covers }
+import ./review { covers, describe_faults }
 
 pub type State =
   | new            // There's no file, and no sign that one was ever saved.
@@ -48,6 +49,22 @@ fn read_saved(text: Str) -> Pattern? {
     and tiers == List.filled_by(tiers.size, at => tiers.size - at)
     and text.ends_with("\n")
   if is_whole and reading.mistakes.is_empty() { reading.pattern } else { none }
+}
+
+// The ways for a file to have no pattern that the gang can rig.
+pub type Unfit = new | lost | damaged | unriggable(errors: List<Text>)
+
+// Checks a saved pattern against the stow as it is now. Unlike a planner's grid, it needs no cells
+// for what has been loaded since.
+pub fn approve_saved(bay: Bay, state: State) -> Approved {
+  match state {
+    :new => fail Unfit.new
+    :lost => fail Unfit.lost
+    :damaged(_) => fail Unfit.damaged
+    :whole(pattern) => approve(bay, pattern) catch rejected {
+      fail Unfit.unriggable(describe_faults(bay, rejected.faults))
+    }
+  }
 }
 
 pub spec fn is_whole_file_of(text: Str, pattern: Pattern) -> Bool {
