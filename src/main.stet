@@ -11,7 +11,7 @@ import system
 import user
 import ./approval { Approved, approve }
 import ./bay { BadTable }
-import ./draft { stale_stamp, stamp_of, was_begun_from }
+import ./draft { Draft, Edits, in_temp_folder, keep, stale_stamp, stamp_of, was_begun_from }
 import ./gang
 import ./heights { with_heights }
 import ./hold { differences }
@@ -81,8 +81,8 @@ claim never uses io.write_stdout except [run, print_sheet, undo]
 claim never uses files except [
   files.read,
   store.replace_pattern,
-  save_draft,
-  stamp_draft,
+  draft.save_draft,
+  draft.stamp_draft,
   user.any_editor,
 ]
 
@@ -107,18 +107,6 @@ Options is cli.Cli { bay as "BAY", resume as "--resume DRAFT" }
 
 // The ways for editing to end with nothing saved.
 type Stop = canceled | unmended(errors: List<Text>) | no_editor | editor_failed | overtaken
-
-// The planner's latest edits, which mustn't be lost if the pattern isn't saved.
-data Edits {
-  closed: Text? = none,  // the text that they last closed
-  left: Path? = none,    // what an editor wrote after that, before it failed
-}
-
-// The stamp is that of the saved pattern that the edits were begun from.
-data Draft { edits: Edits = Edits {}, stamp: Text = "" }
-
-// Only the last name in the path is used.
-fn in_temp_folder(path: Str) -> Path { "{io.temp_folder()}/{path.cut_last('/').1 else path}" }
 
 // The editor's file stays where it is if it can't be read back, as when a signal comes just then.
 fn unread_file(problem: io.Error) -> Path? {
@@ -222,45 +210,6 @@ fn edit_and_save(options: Options, edit draft: Draft) -> Approved {
   }
 
   approved
-}
-
-fn save_draft(text: Str) -> Path {
-  folder = io.temp_folder()
-  (name, file) = file_changes.create_temp(folder)
-  file.add(text)
-  file.sync()
-  "{folder}/{name}"
-}
-
-// Returns the draft's new name. One that can't be renamed is still safe to resume, with a warning.
-fn stamp_draft(file: Path, stamp: Str) -> Path {
-  stamped = in_temp_folder("{file.display()}.{stamp}")
-  io.rename(in_temp_folder(file.display()), stamped, durable: false) catch _ { return file }
-
-  // The sync is apart from the rename, since the draft has its new name even if this fails.
-  io.sync_parent(stamped) catch _ {}
-  stamped
-}
-
-fn offer_draft(news: Str, file: Path, stamp: Str) {
-  tell("{news}. To go on with them, add --resume {stamp_draft(file, stamp).display()}")
-}
-
-fn keep(draft: Draft) {
-  claim if draft.edits.closed is some(text) { save_draft(text) called }
-
-  if draft.edits.left is some(file) {
-    offer_draft("the editor's last changes are kept, but may be incomplete", file, draft.stamp)
-  }
-
-  text = draft.edits.closed else return
-  file = save_draft(text) catch e {
-    return tell(
-      "your edits couldn't be kept ({e.unquoted()}), so here they are:\n{text.lines().join("\n")}"
-    )
-  }
-
-  offer_draft("your edits are kept, as you last closed them", file, draft.stamp)
 }
 
 fn report_stop(stop: Stop) -> u8 {

@@ -374,14 +374,6 @@ test "a draft is still there after a power cut" with scenarios {
   })
 }
 
-test "a draft that can't be stamped keeps its name" with scenarios {
-  with_bay([], () => {
-    write_file("/tmp/other.stamp/in-the-way", "")
-    name = scenarios.main_host().run_function(() => stamp_draft("/tmp/other", "stamp").display())
-    expect name == "/tmp/other"
-  })
-}
-
 test "a bay's first pattern is saved with no backup" with scenarios {
   with_bay([Turn { typed: new_grid }], () => {
     scenarios.remove_file("bay/pattern.txt")
