@@ -5,4 +5,4 @@ limits src/main.stet
   may edit $1, $TMPDIR, /tmp
   may run anything  // The editor is whatever command the user has chosen.
   may read $--resume
-  only src/main may use programs
+  only src/jobs/editing may use programs
