@@ -72,10 +72,6 @@ fn with_bay(turns: [Turn], editor_setting: Str = "EDITOR=vi", scene: fn()) {
   )
 }
 
-fn is_untouched() -> Bool {
-  read_file("bay/pattern.txt") == old_grid and read_file("bay/pattern.txt.bak") is none
-}
-
 test "a bad rod reopens the grid, and the mended one is saved and counted" with scenarios {
   with_bay([Turn { typed: bad_grid }, Turn { typed: new_grid }], () => {
     expect run_command("bay") == CommandResult {
@@ -85,8 +81,7 @@ test "a bad rod reopens the grid, and the mended one is saved and counted" with 
 
     expect Planner.grids_seen()[0].contains(old_grid)
     expect Planner.grids_seen()[1] == bad_grid.replace("L55\n", "L55\n#! {bad_rod}\n")
-    expect read_file("bay/pattern.txt") == new_grid
-    expect read_file("bay/pattern.txt.bak") == old_grid
+    expect holds(new_grid, backup: old_grid)
   })
 }
 
@@ -97,7 +92,7 @@ test "closing the grid as it is prints the count again" with scenarios {
       stderr: "lash: bay/pattern.txt is unchanged\n",
     }
 
-    expect is_untouched()
+    expect holds(old_grid, backup: none)
   })
 }
 
@@ -108,7 +103,7 @@ test "emptying the grid cancels" with scenarios {
       stderr: "lash: the grid was emptied, so nothing was saved\n",
     }
 
-    expect is_untouched()
+    expect holds(old_grid, backup: none)
   })
 }
 
@@ -121,7 +116,7 @@ test "a saved rod is refused once its container is gone" with scenarios {
     expect planner.wait_for_exit(2m) == 1
     expect planner.stdout() == ""
     expect Planner.grids_seen()[1].contains("#! stack 02, tier 1, L30: the stack is empty\n")
-    expect is_untouched()
+    expect holds(old_grid, backup: none)
   })
 }
 
@@ -154,9 +149,32 @@ test "a count that can't be printed is reported, and the pattern stays saved" wi
   })
 }
 
-fn draft_named_in(stderr: Str) -> Text {
-  rest = stderr.cut_text("add --resume ").1 else panic("no draft is named")
-  rest.cut('\n').0
+// Each draft that the planner is told of.
+fn draft_paths(stderr: Str) -> List<Text> {
+  stderr.lines().filter_map(line => line.cut_text("add --resume ").1).map(path => copy path)
+}
+
+fn draft_texts(stderr: Str) -> List<Text?> { draft_paths(stderr).map(path => read_file(path)) }
+
+// These are more file operations than each job makes.
+const save_operations = 140
+const undo_operations = 200
+
+// Pauses `first` at each of its file operations in turn, for up to `pause`, and runs `second` then.
+// The second result is none in the runs where `first` has ended by that time.
+fn pause_at_each_operation<A, B>(
+  operations: Int,
+  pause: Duration,
+  first: concurrent fn() -> A,
+  second: concurrent fn() -> B,
+) -> (A, B?) {
+  operation = each(1..=operations)
+  results = sim.pause_at_file_operation(operation, pause, first, _ => second())
+
+  // So no operation was left out.
+  if operation == 1 { expect results.1 is not none }
+  if operation == operations { expect results.1 is none }
+  results
 }
 
 test "errors that are left as they are end the run, and the edits can be resumed" with scenarios {
@@ -166,9 +184,9 @@ test "errors that are left as they are end the run, and the edits can be resumed
     expect run.stderr.starts_with(
       "lash: the errors weren't mended, so nothing was saved:\n  {bad_rod}\n"
     )
-    expect is_untouched()
+    expect holds(old_grid, backup: none)
 
-    expect run_command("bay --resume {draft_named_in(run.stderr)}").exit_code == 0
+    expect run_command("bay --resume {draft_paths(run.stderr)[0]}").exit_code == 0
     expect Planner.grids_seen()[2] == Planner.grids_seen()[1]
     expect read_file("bay/pattern.txt") == new_grid
   })
@@ -180,8 +198,8 @@ test "an editor that quits with an error saves nothing, but the latest edits are
   with_bay([Turn { typed: bad_grid }, Turn { typed: last_typed, exit_code: 1 }], () => {
     run = run_command("bay")
     expect run.exit_code == 1
-    expect is_untouched()
-    expect read_file(draft_named_in(run.stderr)) == (last_typed else bad_grid)
+    expect holds(old_grid, backup: none)
+    expect draft_texts(run.stderr)[0] == (last_typed else bad_grid)
   })
 }
 
@@ -192,8 +210,8 @@ test "edits are kept if a table goes bad while the editor is open" with scenario
     write_file("bay/bridge.csv", "")
 
     expect planner.wait_for_exit(2m) == 2
-    expect is_untouched()
-    expect read_file(draft_named_in(planner.stderr())) == new_grid
+    expect holds(old_grid, backup: none)
+    expect draft_texts(planner.stderr()) == [new_grid]
   })
 }
 
@@ -228,7 +246,7 @@ fn with_overtaken_draft(turns: [Turn], scene: fn(Str)) {
     _ = tasks.sleep(10s)
     expect run_command("bay").exit_code == 0
     expect planner.wait_for_exit(2m) == 1
-    scene(draft_named_in(planner.stderr()))
+    scene(draft_paths(planner.stderr())[0])
   })
 }
 
@@ -243,9 +261,8 @@ test "a resumed draft can't replace a newer pattern until its planner confirms" 
     }
 
     // Nor does it get through as the draft of a draft.
-    expect run_command("bay --resume {draft_named_in(run.stderr)}").exit_code == 1
-    expect read_file("bay/pattern.txt") == second_grid
-    expect read_file("bay/pattern.txt.bak") == old_grid
+    expect run_command("bay --resume {draft_paths(run.stderr)[0]}").exit_code == 1
+    expect holds(second_grid, backup: old_grid)
   })
 }
 
@@ -260,17 +277,16 @@ test "a planner who replaces a newer pattern is told what differs" with scenario
 
       """
 
-    expect read_file("bay/pattern.txt") == first_draft
-    expect read_file("bay/pattern.txt.bak") == second_grid
+    expect holds(first_draft, backup: second_grid)
   })
 }
 
 test "a draft that nobody overtook needs no confirming, unless it was renamed" with scenarios {
   with_bay([Turn { typed: new_grid, exit_code: 1 }, Turn {}, Turn {}, Turn {}], () => {
-    draft = draft_named_in(run_command("bay").stderr)
+    draft = draft_paths(run_command("bay").stderr)[0]
     write_file("/tmp/renamed", new_grid)
     expect run_command("bay --resume /tmp/renamed").exit_code == 1
-    expect is_untouched()
+    expect holds(old_grid, backup: none)
 
     expect run_command("bay --resume {draft}").stderr == saved_line
     expect read_file("bay/pattern.txt") == new_grid
@@ -282,13 +298,14 @@ test "of two planners at once, neither loses their work" with scenarios {
   set_time_limit(120s)
   other_grid = new_grid.replace("R55", "L70")
   with_bay([Turn { typed: new_grid }, Turn { typed: other_grid }], () => {
-    operation = each(1..=140)
-
     // The pause stays under 30s, after which a stalled read fails as it would on a dead disk.
-    (first, paused) =
-      sim.pause_at_file_operation(operation, 10s, () => run_command("bay"), _ => run_command("bay"))
+    (first, paused) = pause_at_each_operation(
+      save_operations,
+      10s,
+      () => run_command("bay"),
+      () => run_command("bay"),
+    )
 
-    if operation == 140 { expect paused is none }  // So no operation was left out.
     second = paused else return
     pattern = read_file("bay/pattern.txt")
     backup = read_file("bay/pattern.txt.bak")
@@ -296,7 +313,7 @@ test "of two planners at once, neither loses their work" with scenarios {
     if first.exit_code != 0 or second.exit_code != 0 {
       expect first.exit_code + second.exit_code == 1
       expect backup == old_grid
-      loser_has = read_file(draft_named_in(first.stderr + second.stderr))
+      loser_has = draft_texts(first.stderr + second.stderr)[0]
     }
 
     expect (pattern == new_grid and loser_has == other_grid)
@@ -309,19 +326,17 @@ test "of three planners at once, the backup is the pattern before the last" with
   run_as_written()  // The test of two planners already tries damaged inputs.
   grids: List<Text> = ["R55", "L70", "L50"].map(rod => new_grid.replace("R55", rod))
   with_bay(grids.map(grid => Turn { typed: grid }), () => {
-    operation = each(1..=140)
-    (first, paused) = sim.pause_at_file_operation(
-      operation,
+    (first, paused) = pause_at_each_operation(
+      save_operations,
       10s,
       () => run_command("bay"),
-      _ => { [run_command("bay"), run_command("bay")] },
+      () => [run_command("bay"), run_command("bay")],
     )
 
-    if operation == 140 { expect paused is none }  // So no operation was left out.
     others = paused else return
     var kept = List<Text?>()
     for run in [first, others[0], others[1]] {
-      if run.exit_code != 0 { kept.push(read_file(draft_named_in(run.stderr))) }
+      if run.exit_code != 0 { kept.push(draft_texts(run.stderr)[0]) }
     }
 
     // Each refused grid is in a draft, and the files hold two of those that were saved.
@@ -352,14 +367,15 @@ test "whenever the disk starts to fail, the edits are saved, kept or printed" wi
 
     pattern = read_file("bay/pattern.txt")
     copies = [read_file("bay/pattern.txt.bak"), read_file("bay/pattern.txt.replaced")]
-    expect is_untouched() or (is_sound and pattern == bad_grid and copies.has(old_grid))
+    expect holds(old_grid, backup: none)
+      or (is_sound and pattern == bad_grid and copies.has(old_grid))
 
     if exit_code == 0 {
       place = if copies[0] == old_grid { "bak" } else { "replaced" }
       expect pattern == bad_grid
       expect planner.stderr().contains("the old pattern is in bay/pattern.txt.{place}")
     } else if planner.stderr().contains("add --resume") {
-      expect read_file(draft_named_in(planner.stderr())) == Planner.grids_seen()[1]
+      expect draft_texts(planner.stderr()) == [Planner.grids_seen()[1]]
     } else {
       expect planner.stderr().contains("so here they are:\n{Planner.grids_seen()[1]}")
     }
@@ -368,7 +384,7 @@ test "whenever the disk starts to fail, the edits are saved, kept or printed" wi
 
 test "a draft is still there after a power cut" with scenarios {
   with_bay([Turn { typed: bad_grid }, Turn {}], () => {
-    draft = draft_named_in(run_command("bay").stderr)
+    draft = draft_paths(run_command("bay").stderr)[0]
     scenarios.main_host().edit_disk((edit disk) => disk.restart(each(0..10)))
     expect read_file(draft) == Planner.grids_seen()[1]
   })
@@ -378,8 +394,7 @@ test "a bay's first pattern is saved with no backup" with scenarios {
   with_bay([Turn { typed: new_grid }], () => {
     scenarios.remove_file("bay/pattern.txt")
     expect run_command("bay").stderr == "lash: saved bay/pattern.txt\n"
-    expect read_file("bay/pattern.txt") == new_grid
-    expect read_file("bay/pattern.txt.bak") is none
+    expect holds(new_grid, backup: none)
   })
 }
 
@@ -392,8 +407,7 @@ test "a pattern that was cut short isn't counted or saved as if it were whole" w
     run = run_command("bay")
     expect run.exit_code == 1 and run.stdout == ""
     expect Planner.grids_seen()[0].contains("cut short")
-    expect read_file("bay/pattern.txt") == cut
-    expect read_file("bay/pattern.txt.bak") == old_grid
+    expect holds(cut, backup: old_grid)
   })
 }
 
@@ -408,17 +422,12 @@ test "printing the count again after the stow has grown keeps the backup" with s
   })
 }
 
-// The texts of all the drafts that the planner is told of.
-fn drafts_named_in(stderr: Str) -> List<Text?> {
-  stderr.lines().filter_map(line => line.cut_text("add --resume ").1).map(name => read_file(name))
-}
-
 test "an editor that fails as it writes doesn't lose the grid that was closed before"
     with scenarios {
   with_bay([Turn { typed: bad_grid }, Turn { typed: each("", "tier   02"), exit_code: 1 }], () => {
     run = run_command("bay")
     expect run.exit_code == 1
-    expect drafts_named_in(run.stderr).has(bad_grid)
+    expect draft_texts(run.stderr).has(bad_grid)
   })
 }
 
@@ -429,8 +438,8 @@ test "a planner whose terminal hangs up can resume their edits" with scenarios {
     planner.signal(:hup)
 
     expect planner.wait_for_exit(2m) == 129
-    expect is_untouched()
-    expect drafts_named_in(planner.stderr()) == [bad_grid]
+    expect holds(old_grid, backup: none)
+    expect draft_texts(planner.stderr()) == [bad_grid]
   })
 }
 
@@ -442,15 +451,13 @@ test "whenever a signal comes, the edits are saved or kept" with scenarios {
     planner = start_command("bay")
     _ = tasks.sleep(10s)
     signal = each(unix.SignalKind.int, :term, :hup)
-    operation = each(1..=120)
-    (exit_code, paused) = sim.pause_at_file_operation(
-      operation,
+    (exit_code, _) = pause_at_each_operation(
+      save_operations,
       10s,
       () => planner.wait_for_exit(5m),
-      _ => planner.signal(signal),
+      () => planner.signal(signal),
     )
 
-    if operation == 120 { expect paused is none }  // So no operation was left out.
     expect exit_code is not none
     if read_file("bay/pattern.txt") == new_grid {
       expect read_file("bay/pattern.txt.bak") == old_grid
@@ -458,7 +465,7 @@ test "whenever a signal comes, the edits are saved or kept" with scenarios {
     }
 
     expect exit_code != 0 and read_file("bay/pattern.txt") == old_grid
-    drafts = drafts_named_in(planner.stderr())
+    drafts = draft_texts(planner.stderr())
     expect drafts.any(draft => draft?.replace("#! {bad_rod}\n", "") == Planner.last_written())
   })
 }
@@ -467,7 +474,7 @@ const undone_line: Str = "  stack 01, tier 1: R45 in that pattern, . in yours\n"
 
 test "the draft of a stale draft also says what it has undone" with scenarios {
   with_overtaken_draft([Turn {}, Turn {}, Turn { typed: first_draft }], draft => {
-    second_draft = draft_named_in(run_command("bay --resume {draft}").stderr)
+    second_draft = draft_paths(run_command("bay --resume {draft}").stderr)[0]
     run = run_command("bay --resume {second_draft}")
     expect run.exit_code == 0 and run.stderr.ends_with(undone_line)
   })
@@ -482,7 +489,7 @@ test "however often a stale draft is put aside, its save says what it has undone
       warned = hold_stale_draft(first_draft, state_of(second_grid))
       text = each(warned[..], warned.cut_text("?? ").0, first_draft)
       Planner.plan([Turn { typed: "{text}# round {round}\n", exit_code: 1 }])
-      draft = draft_named_in(run_command("bay --resume {draft}").stderr)
+      draft = draft_paths(run_command("bay --resume {draft}").stderr)[0]
     }
 
     Planner.plan([Turn { typed: first_draft }])
@@ -494,16 +501,21 @@ test "however often a stale draft is put aside, its save says what it has undone
 const bay_22_stacks: Str = "stack,height\n04,3\n02,4\n01,4\n03,1\n"
 const bridge_heading: Str = "eye,stack,tier,min_angle,max_angle,length_mm"
 
-// Its last length has lost its last two digits.
-const cut_bridge: Text = """
+const bay_22_bridge: Text = """
   {bridge_heading}
   04-low,04,2,35,50,2400
   04-high,04,3,55,70,4600
   02-low,02,2,35,50,2400
   02-high,02,3,55,70,4600
   01-low,01,2,35,50,2400
-  01-high,01,3,55,70,46
+  01-high,01,3,55,70,4600
+  03-low,03,2,35,50,2400
+  03-high,03,3,55,70,4600
+
   """
+
+// It ends on line 7, in the middle of a length.
+const cut_bridge: Text = "{bay_22_bridge.cut_text("01-high").0}01-high,01,3,55,70,46"
 
 const bay_22_grid: Str = """
   tier   04   02   01   03
@@ -551,8 +563,8 @@ test "a length that's cut while the editor is open is refused, and the edits are
 
     expect planner.wait_for_exit(2m) == 2
     expect planner.stdout() == "" and planner.stderr().starts_with(too_short(6))
-    expect is_untouched()
-    expect drafts_named_in(planner.stderr()) == [new_grid]
+    expect holds(old_grid, backup: none)
+    expect draft_texts(planner.stderr()) == [new_grid]
   })
 }
 
@@ -581,8 +593,8 @@ test "if a damaged pattern can't be copied, nothing is saved and the edits are k
     run = run_command("bay")
     expect run.exit_code == 2 and run.stdout == ""
     expect run.stderr.starts_with("lash: bay/pattern.txt.damaged: it's a folder\n")
-    expect drafts_named_in(run.stderr) == [new_grid]
-    expect read_file("bay/pattern.txt") == "tier" and read_file("bay/pattern.txt.bak") is none
+    expect draft_texts(run.stderr) == [new_grid]
+    expect holds("tier", backup: none)
   })
 }
 
@@ -592,7 +604,7 @@ const new_heights: Str = "#top    3    4    4    3\n"
 fn with_bay_22(turns: [Turn], scene: fn()) {
   with_bay(turns, () => {
     write_file("bay/stacks.csv", bay_22_stacks)
-    write_file("bay/bridge.csv", "{cut_bridge}00")
+    write_file("bay/bridge.csv", bay_22_bridge)
     scenarios.remove_file("bay/pattern.txt")
     scene()
   })
@@ -604,7 +616,7 @@ fn load_stack_03() {
 
 test "a resumed draft shows the heights as they are now" with scenarios {
   with_bay_22([Turn { typed: bay_22_grid + old_heights, exit_code: 1 }, Turn {}], () => {
-    draft = draft_named_in(run_command("bay").stderr)
+    draft = draft_paths(run_command("bay").stderr)[0]
     load_stack_03()
 
     expect run_command("bay --resume {draft}").exit_code == 0
@@ -659,7 +671,7 @@ test "however a grid comes to open, each column has its stack's latest height" (
     match opening {
       :reopened => {}
       :resumed | :resumed_stale =>
-        _ = run_command("bay --resume {draft_named_in(planner.stderr())}")
+        _ = run_command("bay --resume {draft_paths(planner.stderr())[0]}")
       :damaged => _ = run_command("bay")
     }
 
@@ -697,8 +709,6 @@ test "pairs are checked rod by rod, saved in lash's spelling and counted" with s
   })
 }
 
-const crossed_bridge: Text = "{cut_bridge}00\n03-low,03,2,35,50,2400\n03-high,03,3,55,70,4600\n"
-
 const crossed_grid: Str = """
   tier   04   02   01   03
      4    .    .    .    .
@@ -727,7 +737,7 @@ const crossed_sheet: Text = """
 fn with_saved(pattern: Str, scene: fn()) {
   with_bay([], "EDITOR=", () => {
     write_file("bay/stacks.csv", bay_22_stacks)
-    write_file("bay/bridge.csv", crossed_bridge)
+    write_file("bay/bridge.csv", bay_22_bridge)
     write_file("bay/pattern.txt", pattern)
     write_file("bay/pattern.txt.bak", bay_22_grid)
     scene()
@@ -744,8 +754,7 @@ test "the sheet is printed from a read-only folder, under the bay's name as type
     name = each("bay", "bay/", "./bay")
     expect run_command("{name} --sheet")
       == CommandResult { stdout: "Rigging sheet for {name}\n{crossed_sheet}" }
-    expect read_file("bay/pattern.txt") == crossed_grid
-    expect read_file("bay/pattern.txt.bak") == bay_22_grid
+    expect holds(crossed_grid, backup: bay_22_grid)
   })
 }
 
@@ -886,15 +895,13 @@ test "a sheet that's printed during a save is that of the old pattern or the new
   run_as_written()
   with_bay([Turn { typed: new_grid }], () => {
     earlier = run_command("bay --sheet")
-    operation = each(1..=140)
-    (planner, paused) = sim.pause_at_file_operation(
-      operation,
+    (planner, paused) = pause_at_each_operation(
+      save_operations,
       10s,
       () => run_command("bay"),
-      _ => run_command("bay --sheet"),
+      () => run_command("bay --sheet"),
     )
 
-    if operation == 140 { expect paused is none }  // So no operation was left out.
     during = paused else return
     expect planner.exit_code == 0 and during.exit_code == 0
     expect during == earlier or during == run_command("bay --sheet")
@@ -1057,7 +1064,7 @@ test "a missing or damaged backup isn't put back, and a bad table is refused fir
 test "a backup with rods that can't be rigged now is neither put back nor counted" with scenarios {
   with_mistake(() => {
     write_file("bay/stacks.csv", bay_22_stacks.replace("04,3", "04,2"))
-    write_file("bay/bridge.csv", crossed_bridge.replace("02,2,35", "02,2,45"))
+    write_file("bay/bridge.csv", bay_22_bridge.replace("02,2,35", "02,2,45"))
     pattern: Str? = each(none, some(""), some(mistaken_grid), some(previous_grid))
     scenarios.remove_file("bay/pattern.txt")
     if pattern is some(text) { write_file("bay/pattern.txt", text) }
@@ -1144,16 +1151,13 @@ test "whenever a signal comes, an undo changes neither file or swaps them" with 
   run_as_written()
   with_mistake(() => {
     planner = start_command("bay --undo")
-    operation = each(1..=200)
-    (_, paused) = sim.pause_at_file_operation(
-      operation,
+    _ = pause_at_each_operation(
+      undo_operations,
       1s,
       () => planner.wait_for_exit(1m),
-      _ => planner.signal(:term),
+      () => planner.signal(:term),
     )
 
-    if operation == 1 { expect paused is not none }
-    if operation == 200 { expect paused is none }  // So no operation was left out.
     expect holds(mistaken_grid, backup: previous_grid)
       or holds(previous_grid, backup: mistaken_grid)
   })
@@ -1167,15 +1171,13 @@ test "of an undo and a save at once, neither loses the other's work" with scenar
     write_file("bay/pattern.txt.bak", second_grid)
     is_undo_paused = each(false, true)
     commands = if is_undo_paused { ("bay --undo", "bay") } else { ("bay", "bay --undo") }
-    operation = each(1..=200)
-    (first, paused) = sim.pause_at_file_operation(
-      operation,
+    (first, paused) = pause_at_each_operation(
+      undo_operations,
       5s,  // After 10s, a wait for the lock is logged.
       () => run_command(commands.0),
-      _ => run_command(commands.1),
+      () => run_command(commands.1),
     )
 
-    if operation == 200 { expect paused is none }  // So no operation was left out.
     second = paused else return
     (undoer, planner) = if is_undo_paused { (first, second) } else { (second, first) }
     second_count = "  length  rods\n 2400 mm     2\n   total     2\n"
@@ -1185,7 +1187,7 @@ test "of an undo and a save at once, neither loses the other's work" with scenar
       expect holds(new_grid, backup: old_grid)
     } else if planner.exit_code != 0 {
       expect undoer.stdout == second_count and holds(second_grid, backup: old_grid)
-      expect planner.exit_code == 1 and drafts_named_in(planner.stderr) == [new_grid]
+      expect planner.exit_code == 1 and draft_texts(planner.stderr) == [new_grid]
     } else if undoer.stdout == second_count {
       expect holds(new_grid, backup: second_grid)
     } else {
@@ -1199,15 +1201,13 @@ test "of two undos at once, one is refused or the second takes the first back" w
   set_time_limit(120s)
   run_as_written()
   with_mistake(() => {
-    operation = each(1..=200)
-    (first, paused) = sim.pause_at_file_operation(
-      operation,
+    (first, paused) = pause_at_each_operation(
+      undo_operations,
       10s,
       () => run_command("bay --undo"),
-      _ => run_command("bay --undo"),
+      () => run_command("bay --undo"),
     )
 
-    if operation == 200 { expect paused is none }  // So no operation was left out.
     second = paused else return
     outcomes = [(first.exit_code, first.stdout), (second.exit_code, second.stdout)].sorted()
     if holds(previous_grid, backup: mistaken_grid) {
@@ -1259,7 +1259,7 @@ test "a backup with a lost or misplaced row isn't put back" with scenarios {
 
 test "a rod isn't accepted on an eye whose row begins with #" with scenarios {
   with_saved(crossed_grid, () => {
-    write_file("bay/bridge.csv", crossed_bridge.replace("04-low", "# 04-low"))
+    write_file("bay/bridge.csv", bay_22_bridge.replace("04-low", "# 04-low"))
     stderr = "lash: bridge.csv: a row begins with #, on line 2. To take it out, delete it\n"
     expect run_command(each("bay --sheet", "bay --undo", "bay"))
       == CommandResult { exit_code: 2, stderr }
@@ -1309,7 +1309,7 @@ test "asking for the count doesn't replace a missing pattern with an empty one" 
 test "a new bay's draft doesn't replace a pattern that has been cut to nothing" with scenarios {
   with_bay([Turn { typed: new_grid, exit_code: 1 }, Turn {}, Turn {}], () => {
     scenarios.remove_file("bay/pattern.txt")
-    draft = draft_named_in(run_command("bay").stderr)
+    draft = draft_paths(run_command("bay").stderr)[0]
     write_file("bay/pattern.txt", "")
 
     expect run_command("bay --resume {draft}").exit_code == 1
@@ -1325,7 +1325,7 @@ test "a new bay's grid doesn't replace a pattern that was saved and lost meanwhi
     write_file("bay/pattern.txt.bak", old_grid)
 
     expect planner.wait_for_exit(2m) == 1
-    expect holds(none, backup: old_grid) and drafts_named_in(planner.stderr()) == [new_grid]
+    expect holds(none, backup: old_grid) and draft_texts(planner.stderr()) == [new_grid]
   })
 }
 
@@ -1357,7 +1357,7 @@ test "whatever is opened, a lost or damaged pattern stays until a ?? line is del
     if each(false, true) {
       each(Held.all).write()
       Planner.plan([Turn { typed: new_grid, exit_code: 1 }])
-      command.add(" --resume {draft_named_in(run_command("bay").stderr)}")
+      command.add(" --resume {draft_paths(run_command("bay").stderr)[0]}")
     }
 
     held = each(Held.all.filter(held => held is not :new_bay | :whole))
@@ -1373,7 +1373,7 @@ test "whatever is opened, a lost or damaged pattern stays until a ?? line is del
       shown = Planner.grids_seen()[opened]
       expect shown.lines().count(line => line.starts_with("??")) == 1
       expect shown.count("pattern.txt is missing") == if held.pattern is none { 1 } else { 0 }
-      command = "bay --resume {draft_named_in(run.stderr)}"
+      command = "bay --resume {draft_paths(run.stderr)[0]}"
     }
 
     Planner.plan([Turn { typed: new_grid }])
