@@ -49,13 +49,10 @@ test "if the backup can't be made, the old pattern stays" {
 }
 
 test "a power cut at any point of a save loses neither the old pattern nor its backup" {
-  cut_after = each(0..=20)
-  Disk.power_loss_after = cut_after
-  outcome = some(save("bay", inspect_pattern("bay"), approved(newer))) catch _ { none }
-  is_saved = outcome == Outcome { saved: :replaced }
-  Disk.restart(each(0..10))
+  outcome = run_with_mishap(:saving, :power_cut)
+  if outcome is some(done) { expect done.saved == :replaced }
 
-  if cut_after == 20 { expect is_saved }  // So no step of the save was left out.
+  is_saved = outcome == Outcome { saved: :replaced }
   is_set_aside = holds(newer, backup: older) and bytes_in("pattern.txt.replaced") == current.bytes
   expect holds(newer, backup: current)
     or (not is_saved and (holds(current, backup: older) or is_set_aside))
@@ -117,18 +114,18 @@ test "no part of a saved file passes for another pattern" (
   }
 }
 
-table Link     | at: Str           | target: Path {
-  to_pattern   | "pattern.txt.bak" | "pattern.txt"
-  to_stacks    | "pattern.txt.bak" | "stacks.csv"
-  to_bridge    | "pattern.txt.bak" | "bridge.csv"
-  from_pattern | "pattern.txt"     | "pattern.txt.bak"
-  from_bridge  | "bridge.csv"      | "pattern.txt.bak"
+table BackupLink | at: Str           | target: Path {
+  to_pattern     | "pattern.txt.bak" | "pattern.txt"
+  to_stacks      | "pattern.txt.bak" | "stacks.csv"
+  to_bridge      | "pattern.txt.bak" | "bridge.csv"
+  from_pattern   | "pattern.txt"     | "pattern.txt.bak"
+  from_bridge    | "bridge.csv"      | "pattern.txt.bak"
 }
 
 test "a backup that's linked to another of the bay's files isn't written" {
   io.save("bay/stacks.csv", "stacks")
   io.save("bay/bridge.csv", "bridge")
-  link = each(Link.all)
+  link = each(BackupLink.all)
   io.remove("bay/{link.at}")
   file_details.make_symlink(link.target, "bay/{link.at}")
 
@@ -163,12 +160,8 @@ test "whatever is damaged, it's copied apart, and the backup stays as it was" (
 test "a power cut at any point leaves a damaged file in its place or in its copy" {
   damaged = current.trim_end()
   io.save("bay/pattern.txt", damaged)
-  cut_after = each(0..=20)
-  Disk.power_loss_after = cut_after
-  is_saved = (save_now(newer) != :unchanged) catch _ { false }
-  Disk.restart(each(0..10))
 
-  if cut_after == 20 { expect is_saved }  // So no step of the save was left out.
+  is_saved = run_with_mishap(:saving, :power_cut) is not none
   expect (holds(newer, backup: older) and io.read_text("bay/pattern.txt.damaged") == damaged)
     or (not is_saved and holds(damaged, backup: older))
 }
@@ -180,14 +173,14 @@ table BayFile | name_in_bay: Path | path: Path {
   bridge      | "bridge.csv"      | "bay/bridge.csv"
 }
 
-type Linking = from_copy | to_copy | hard | both_to_another
+type WayToShare = from_copy | to_copy | hard | both_to_another
 
 test "a damaged copy that's linked to another of the bay's files isn't written" {
   for any_file in BayFile.all { io.save(any_file.path, any_file.name) }
   other = each(BayFile.all)
   file = other.path
   damaged: Path = "bay/pattern.txt.damaged"
-  match each(Linking.all) {
+  match each(WayToShare.all) {
     :from_copy => file_details.make_symlink(other.name_in_bay, damaged)
     :hard => file_details.make_hard_link(file, damaged)
     :to_copy => {
@@ -208,10 +201,10 @@ test "a damaged copy that's linked to another of the bay's files isn't written" 
 test "a missing backup isn't made by a link that it shares with the damaged copy" {
   io.save("bay/pattern.txt", "")
   io.remove("bay/pattern.txt.bak")
-  linking = each(Linking.from_copy, :to_copy, :both_to_another)
-  if linking is :from_copy {
+  way = each(WayToShare.from_copy, :to_copy, :both_to_another)
+  if way is :from_copy {
     file_details.make_symlink("pattern.txt.bak", "bay/pattern.txt.damaged")
-  } else if linking is :to_copy {
+  } else if way is :to_copy {
     file_details.make_symlink("pattern.txt.damaged", "bay/pattern.txt.bak")
   } else {
     file_details.make_symlink("another", "bay/pattern.txt.bak")
@@ -296,12 +289,8 @@ test "a power cut at any point leaves no part of a private pattern for others to
   io.save(copied.path, "open to all")
   io.save_private("bay/pattern.txt", copied.text)
   was_open = [[], copy older.bytes, copy "open to all".bytes]
-  cut_after = each(0..=20)
-  Disk.power_loss_after = cut_after
-  is_saved = (save_now(newer) != :unchanged) catch _ { false }
-  Disk.restart(each(0..10))
 
-  if cut_after == 20 { expect is_saved }  // So no step of the save was left out.
+  _ = run_with_mishap(:saving, :power_cut)
   for name in io.list_names("bay") {
     expect details_of("bay/{name}").mode == 0o600 or was_open.has(io.read("bay/{name}"))
   }
@@ -379,13 +368,8 @@ test "an undo is refused if either file has changed since it was read" {
 
 // The harm to avoid: the pattern that's wanted back, or the one that it replaces, is in no file.
 test "a power cut at any point of an undo loses neither pattern" {
-  cut_after = each(0..=30)
-  Disk.power_loss_after = cut_after
-  undone = some(undo_now()) catch _ { none }
-  Disk.restart(each(0..10))
-
-  // So no step of the undo was left out.
-  if cut_after == 30 { expect undone == Outcome { saved: :replaced } }
+  undone = run_with_mishap(:undoing, :power_cut)
+  if undone is some(done) { expect done.saved == :replaced }
 
   is_set_aside = holds(older, backup: older) and bytes_in("pattern.txt.undone") == current.bytes
   expect holds(older, backup: current)
@@ -425,12 +409,8 @@ test "a power cut at any point of an undo leaves no private pattern for others t
   io.save_private("bay/pattern.txt", current)
   io.save_private("bay/pattern.txt.bak", older)
   if each(false, true) { io.remove("bay/pattern.txt") }
-  cut_after = each(0..=30)
-  Disk.power_loss_after = cut_after
-  is_done = (undo_now().backup_problem is none) catch _ { false }
-  Disk.restart(each(0..10))
 
-  if cut_after == 30 { expect is_done }  // So no step of the undo was left out.
+  _ = run_with_mishap(:undoing, :power_cut)
   for name in io.list_names("bay") {
     expect details_of("bay/{name}").mode == 0o600 or io.read("bay/{name}").is_empty()
   }
@@ -474,8 +454,8 @@ test "a save that finds no room for the new pattern leaves the backup for an und
 
 type Action = saving | undoing
 
-fn Action.run(self) {
-  if self is :saving { _ = save_now(newer) } else { _ = undo_now() }
+fn Action.run(self) -> Outcome {
+  if self is :saving { save("bay", inspect_pattern("bay"), approved(newer)) } else { undo_now() }
 }
 
 test "a planner who isn't in the pattern's group is refused, and leaves nothing private" {
@@ -494,6 +474,24 @@ test "a planner who isn't in the pattern's group is refused, and leaves nothing 
 
 type Mishap = failed_call | power_cut
 
+// Runs the job with the mishap at each of its steps in turn. Returns none if the job failed.
+fn run_with_mishap(job: Action, mishap: Mishap) -> Outcome? {
+  last_step = if mishap is :failed_call { 200 } else { 40 }
+  step = each(0..=last_step)
+  if mishap is :failed_call { Fs.failing_calls = [step] } else { Disk.power_loss_after = step }
+
+  outcome = some(job.run()) catch _ { none }
+  Fs.failing_calls = []
+  if mishap is :power_cut { Disk.restart(each(0..10)) }
+
+  // So no step was left out.
+  if step == last_step {
+    expect outcome is some(done) and done.saved != :unchanged and done.backup_problem is none
+  }
+
+  outcome
+}
+
 // The fake disk only enforces a file's modes on its owner, so this shuts them out as a colleague
 // is.
 fn shut_out_of_private_files() {
@@ -502,33 +500,26 @@ fn shut_out_of_private_files() {
   }
 }
 
-// Runs the job in a bay that colleagues share, with the mishap at each of its steps in turn.
-fn run_with_mishap(job: Action, pattern: Str) {
+// Makes the bay one that colleagues share, with this in pattern.txt.
+fn share_bay(pattern: Str) {
   io.save("bay/pattern.txt", pattern)
   file_details.chmod("bay/pattern.txt", 0o664)
   file_details.chmod("bay/pattern.txt.bak", 0o666)
   io.sync_tree("bay")
-  mishap = each(Mishap.all)
-  last_step = if mishap is :failed_call { 200 } else { 40 }
-  step = each(0..=last_step)
-  if mishap is :failed_call { Fs.failing_calls = [step] } else { Disk.power_loss_after = step }
-
-  job.run() catch _ { expect step < last_step }  // So no step was left out.
-  Fs.failing_calls = []
-  if mishap is :power_cut { Disk.restart(each(0..10)) }
 }
 
 // The harm to avoid: nothing was saved, and yet the way back is gone, or a colleague is shut out.
 test "whatever stops a save or an undo short, the backup is as it was, and a colleague can go on" {
   (job, copied) = (each(Action.all), each(Copied.all))
-  run_with_mishap(job, copied.text)
+  share_bay(copied.text)
+  _ = run_with_mishap(job, each(Mishap.all))
   if io.read_text("bay/pattern.txt") != copied.text { return }
   expect io.read_text("bay/pattern.txt.bak") == older
   expect details_of("bay/pattern.txt.bak").mode == 0o666
 
   shut_out_of_private_files()
   next = each(Action.all)
-  next.run()
+  _ = next.run()
   expect holds(
     if next is :saving { newer } else { older },
     backup: if copied is :whole { current } else { older },
@@ -537,7 +528,8 @@ test "whatever stops a save or an undo short, the backup is as it was, and a col
 
 // The harm to avoid: an undo skips a pattern, and the gang rigs one that's two saves old.
 test "however a save ended, once it has replaced the pattern an undo brings back the one before" {
-  run_with_mishap(:saving, current)
+  share_bay(current)
+  _ = run_with_mishap(:saving, each(Mishap.all))
   if io.read_text("bay/pattern.txt") == current { return }
 
   // Nor does a later save that fails take that away.
@@ -573,15 +565,15 @@ test "a save doesn't put its copies in another of the bay's files" {
 }
 
 // Which jobs need each file, if pattern.txt is whole and if it's damaged.
-table Linked | file: Str              | if_whole: List<Action> | if_damaged: List<Action> {
-  stacks     | "stacks.csv"           | [:saving, :undoing]    | [:saving, :undoing]
-  bridge     | "bridge.csv"           | [:saving, :undoing]    | [:saving, :undoing]
-  pattern    | "pattern.txt"          | [:saving, :undoing]    | [:saving, :undoing]
-  backup     | "pattern.txt.bak"      | [:saving, :undoing]    | [:saving, :undoing]
-  damaged    | "pattern.txt.damaged"  | [:undoing]             | [:saving, :undoing]
-  unfinished | "pattern.txt.part"     | [:saving, :undoing]    | [:saving, :undoing]
-  replaced   | "pattern.txt.replaced" | [:saving, :undoing]    | [:saving, :undoing]
-  undone     | "pattern.txt.undone"   | [:undoing]             | [:undoing]
+table NeededFile | file: Str              | if_whole: List<Action> | if_damaged: List<Action> {
+  stacks         | "stacks.csv"           | [:saving, :undoing]    | [:saving, :undoing]
+  bridge         | "bridge.csv"           | [:saving, :undoing]    | [:saving, :undoing]
+  pattern        | "pattern.txt"          | [:saving, :undoing]    | [:saving, :undoing]
+  backup         | "pattern.txt.bak"      | [:saving, :undoing]    | [:saving, :undoing]
+  damaged        | "pattern.txt.damaged"  | [:undoing]             | [:saving, :undoing]
+  unfinished     | "pattern.txt.part"     | [:saving, :undoing]    | [:saving, :undoing]
+  replaced       | "pattern.txt.replaced" | [:saving, :undoing]    | [:saving, :undoing]
+  undone         | "pattern.txt.undone"   | [:undoing]             | [:undoing]
 }
 
 table WayOut  | target: Path {
@@ -597,7 +589,7 @@ table WayOut  | target: Path {
 //
 // The harm to avoid: work in one bay changes another, or goes by another's files.
 test "whichever file is linked out of the bay, a job that needs it is refused and changes nothing" {
-  (linked, copied, job) = (each(Linked.all), each(Copied.all), each(Action.all))
+  (needed, copied, job) = (each(NeededFile.all), each(Copied.all), each(Action.all))
   io.save("bay/stacks.csv", "stack,height\n02,1")
   io.save("bay/bridge.csv", bridge_csv)
   io.save("bay/pattern.txt", copied.text)
@@ -606,16 +598,16 @@ test "whichever file is linked out of the bay, a job that needs it is refused an
   file_details.make_symlink("../bay-26", "bay/neighbor")
   file_details.make_symlink("../bay-26/missing", "bay/hop")
   file_details.make_symlink(each(WayOut.all).target, "bay/link")
-  io.rename("bay/link", "bay/{linked.file}")
+  io.rename("bay/link", "bay/{needed.file}")
   had = copy Fs.files
 
-  is_needed = (if copied is :whole { linked.if_whole } else { linked.if_damaged }).has(job)
+  is_needed = (if copied is :whole { needed.if_whole } else { needed.if_damaged }).has(job)
   {
     _ = read_bay("bay")
-    job.run()
+    _ = job.run()
   } catch e {
     expect is_needed and Fs.files == had
-    expect e is io.Error(problem) and problem.path.cut(' ').0 == "bay/{linked.file}"
+    expect e is io.Error(problem) and problem.path.cut(' ').0 == "bay/{needed.file}"
     return
   }
 
